@@ -1,0 +1,92 @@
+// Exact fractions of any size, which are never negative.
+//
+// Every quantity in the program is one of these. A float can't tell a loop that lets out one part
+// in 10^20 from a loop that lets out nothing.
+import big { Nat }
+import system
+
+// Every fraction is made in lowest terms, so `==` compares values.
+pub type Ratio { pub readonly numerator: Nat, pub readonly denominator: Nat }
+  claim @denominator.value() > 0
+
+// Whether this is the same number as `numerator / denominator`.
+pub spec fn Ratio.equals(self, numerator: Int, denominator: Int) -> Bool {
+  @numerator.value() * denominator == numerator * @denominator.value()
+}
+
+pub fn Ratio.whole(number: u64) -> Ratio {
+  claim result.numerator.value() == number, result.denominator.value() == 1
+
+  Ratio { numerator: Nat.from_u64(number), denominator: Nat.from_u64(1) }
+}
+
+// Returns none if the denominator is 0.
+pub fn Ratio.of(numerator: Nat, denominator: Nat) -> Ratio? {
+  claim (result is none) == (denominator.value() == 0)
+  claim if result is some(ratio) { ratio.equals(numerator.value(), denominator.value()) }
+
+  if denominator.is_zero() { return none }
+  in_lowest_terms(numerator, denominator)
+}
+
+fn in_lowest_terms(numerator: Nat, denominator: Nat) -> Ratio {
+  proved require denominator.value() > 0
+  claim result.equals(numerator.value(), denominator.value())
+
+  common = numerator.gcd(denominator)
+  Ratio {
+    numerator: divide_exactly(numerator, common),
+    denominator: divide_exactly(denominator, common),
+  }
+}
+
+pub fn divide_exactly(multiple: Nat, factor: Nat) -> Nat {
+  claim factor.value() > 0, result.value() * factor.value() == multiple.value()
+
+  division = multiple.div_rem(factor) else panic("a factor isn't 0")
+  if not division.remainder.is_zero() { panic("a factor leaves no remainder") }
+  take division.quotient
+}
+
+pub fn Ratio.is_zero(self) -> Bool { @numerator.is_zero() }
+
+pub fn Ratio.add(self, other: Ratio) -> Ratio {
+  in_lowest_terms(
+    @numerator.mul(other.denominator).add(other.numerator.mul(@denominator)),
+    @denominator.mul(other.denominator),
+  )
+}
+
+// Returns none if `other` is the larger.
+pub fn Ratio.checked_sub(self, other: Ratio) -> Ratio? {
+  difference = try @numerator.mul(other.denominator).checked_sub(other.numerator.mul(@denominator))
+  in_lowest_terms(difference, @denominator.mul(other.denominator))
+}
+
+pub fn Ratio.mul(self, other: Ratio) -> Ratio {
+  in_lowest_terms(@numerator.mul(other.numerator), @denominator.mul(other.denominator))
+}
+
+// Returns none if `divisor` is 0.
+pub fn Ratio.checked_div(self, divisor: Ratio) -> Ratio? {
+  Ratio.of(@numerator.mul(divisor.denominator), @denominator.mul(divisor.numerator))
+}
+
+pub fn sum(ratios: [Ratio]) -> Ratio {
+  var total = Ratio.whole(0)
+  for ratio in ratios { total = total.add(ratio) }
+  total
+}
+
+// Reads a number such as 12, 0.25, .25 or 1/3, with any number of digits.
+pub fn parse(text: Str) -> Ratio? {
+  if text.cut('/') is (above, some(below)) {
+    return Ratio.of(try parse_digits(above), try parse_digits(below))
+  }
+
+  (whole, after_point) = text.cut('.')
+  decimals = after_point else ""
+  Ratio.of(try parse_digits("{whole}{decimals}"), Nat.from_u64(10).pow(decimals.size))
+}
+
+fn parse_digits(digits: Str) -> Nat? { Nat.parse_decimal(digits, system.no_limit) }
