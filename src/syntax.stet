@@ -1,0 +1,117 @@
+// Reads the lines of a layout file, each by itself. README.md describes the format.
+import unicode
+import ./ratio { Ratio }
+
+// `line` is none if the mistake is in the file as a whole.
+pub data Mistake { line: Int?, message: Text }
+
+pub data Line { number: Int, statement: Statement }
+
+// Rates and fractions are listed by material.
+pub type Statement =
+  | feed(name: Text, target: Text, rates: Map<Text, Ratio>)
+  | machine(name: Text)
+  | outlet(name: Text, target: Text, share: Share)
+  | bin(name: Text, wanted: Text?)
+
+// `rest` is whatever the machine's other outlets don't take, of every material.
+pub type Share = listed(Map<Text, Ratio>) | rest
+
+// A mistake whose line isn't known yet.
+type Problem { message: Text }
+
+table Quantity | description: Str {
+  rate         | "an amount per hour, such as 2.5"
+  fraction     | "a fraction from 0 to 1, such as 0.25, 25% or 1/4"
+}
+
+const byte_order_mark = "\u{feff}"
+
+// Returns the lines that say something, or fails at the first mistake.
+pub fn read(file: [u8]) -> List<Line> {
+  var lines = List<Line>(), number = 0
+  for bytes in (file.strip_prefix(byte_order_mark) else file).split('\n') {
+    number += 1
+    (before_comment, _) = bytes.cut('#')
+    text = before_comment.utf8()
+      else fail Mistake { line: number, message: "this isn't UTF-8 text" }
+    if unicode.trim(text).is_empty() { continue }
+    statement = read_statement(text) catch e { fail Mistake { line: number, message: e.message } }
+    lines.push(Line { number, statement })
+  }
+
+  lines
+}
+
+fn read_statement(text: Str) -> Statement {
+  (head, after_arrow) = text.cut_text("->")
+  if after_arrow is some(tail) { return read_belt(head, tail) }
+
+  match unicode.words(head).list() {
+    ["machine", name] => :machine(read_name(name))
+    ["bin", name] => :bin(read_name(name), none)
+    ["bin", name, "wants", material] => :bin(read_name(name), read_name(material))
+    ["machine", ..] => fail expected("machine NAME")
+    ["bin", ..] => fail Problem { message: "expected 'bin NAME' or 'bin NAME wants MATERIAL'" }
+    ["feed", ..] => fail expected(feed_form)
+    else => fail Problem { message: "expected a feed, a machine, a bin or '{outlet_form}'" }
+  }
+}
+
+const feed_form = "feed NAME -> TARGET: MATERIAL AMOUNT, ..."
+const outlet_form = "OUTLET -> TARGET: MATERIAL FRACTION, ..."
+
+fn expected(form: Str) -> Problem { Problem { message: "expected '{form}'" } }
+
+// `head` and `tail` are the two sides of the arrow.
+fn read_belt(head: Str, tail: Str) -> Statement {
+  (target, after_colon) = tail.cut(':')
+  match (unicode.words(head).list(), after_colon) {
+    (["feed", name], some(list)) =>
+      :feed(read_name(name), read_name(target), read_list(list, :rate))
+    ([name], some(list)) => :outlet(read_name(name), read_name(target), read_share(list))
+    (["feed", ..], _) => fail expected(feed_form)
+    else => fail expected(outlet_form)
+  }
+}
+
+fn read_share(list: Str) -> Share {
+  if unicode.trim(list) == "rest" { :rest } else { :listed(read_list(list, :fraction)) }
+}
+
+fn read_list(list: Str, quantity: Quantity) -> Map<Text, Ratio> {
+  var by_material = Map<Text, Ratio>()
+  for item in list.split(',') {
+    [material, number] = unicode.words(item).list() else fail Problem {
+      message: "expected a material and {quantity.description}, but found '{unicode.trim(item)}'",
+    }
+
+    if by_material.has(material) { fail Problem { message: "{material} is listed twice" } }
+    by_material[read_name(material)] = read_number(number, quantity)
+      else fail Problem { message: "'{number}' isn't {quantity.description}" }
+  }
+
+  by_material
+}
+
+fn read_number(text: Str, quantity: Quantity) -> Ratio? {
+  if quantity == :rate { return ratio.parse(text) }
+  (digits, whole) = if text.strip_suffix("%") is some(percent) { (percent, 100) } else { (text, 1) }
+  fraction = try (try ratio.parse(digits)).checked_div(Ratio.whole(u64(whole)))
+  if fraction.numerator.compare(fraction.denominator) > 0 { return none }
+  fraction
+}
+
+// Names are printed as they are, so one may hold nothing that a terminal would act on.
+fn read_name(text: Str) -> Text {
+  name = unicode.trim(text)
+  if name.is_empty() { fail Problem { message: "a name is missing" } }
+  if name.contains("->")
+      or name.chars.any(c => c.is_space() or c.is_unsafe_to_print() or c is ',' | ':') {
+    fail Problem {
+      message: "'{name}' isn't a name, which is one word with no comma, colon or arrow",
+    }
+  }
+
+  name
+}

@@ -1,0 +1,64 @@
+import ./samples { number }
+
+fn statements(text: Str) -> List<Statement> { read(text).map(line => line.statement) }
+
+fn amounts(pairs: [(Str, Str)]) -> Map<Text, Ratio> {
+  Map.of(pairs, ((material, text)) => ("{material}", number(text)))
+}
+
+fn complaint(line: Str) -> Text {
+  _ = read(line) catch mistake { return mistake.message }
+  "none"
+}
+
+test "reads each kind of line" {
+  expect statements("feed infeed -> screen: PET 2.5, glass 0")
+    == [:feed("infeed", "screen", amounts([("PET", "2.5"), ("glass", "0")]))]
+  expect statements("machine screen") == [:machine("screen")]
+  expect statements("  overs->bales:PET 12.5%,glass 1/3 , film 1") == [
+    :outlet("overs", "bales", :listed(amounts([("PET", "1/8"), ("glass", "1/3"), ("film", "1")]))),
+  ]
+  expect statements("unders -> residue: rest") == [:outlet("unders", "residue", :rest)]
+  expect statements("bin bales wants PET\nbin Müll") == [:bin("bales", "PET"), :bin("Müll", none)]
+}
+
+test "no word is reserved" {
+  expect statements("feed -> bin: rest 1")
+    == [:outlet("feed", "bin", :listed(amounts([("rest", "1")])))]
+  expect statements("bin wants wants machine") == [:bin("wants", "machine")]
+}
+
+test "skips comments, blank lines and what Windows adds, and counts every line" {
+  expect read("\u{feff}# A plant\r\n\r\n\tmachine a  # the first\r\n")
+    == [Line { number: 3, statement: :machine("a") }]
+  expect read("machine a\n\nmachine\n") fails Mistake { line: some(3), .. }
+  expect read([0x0a, 0xff]) fails Mistake { line: some(2), message: "this isn't UTF-8 text" }
+}
+
+test "says what form a line should have" {
+  expect complaint("machine big screen") == "expected 'machine NAME'"
+  expect complaint("bin a wants") == "expected 'bin NAME' or 'bin NAME wants MATERIAL'"
+  expect complaint(each("feed a", "feed a -> b")) == "expected '{feed_form}'"
+  expect complaint(each("a -> b", "-> b: rest", "a b -> c: rest")) == "expected '{outlet_form}'"
+  expect complaint("screen a") == "expected a feed, a machine, a bin or '{outlet_form}'"
+}
+
+test "refuses a bad name" {
+  expect complaint("a -> : rest") == "a name is missing"
+  name = each("b c", "b,c", "b->c", "b\u{1b}c")
+  expect complaint("a -> {name}: rest").starts_with("'{name}' isn't a name")
+}
+
+test "refuses a bad number" {
+  rate = each("-1", "5%", "lots")
+  expect complaint("feed a -> b: PET {rate}") == "'{rate}' isn't an amount per hour, such as 2.5"
+  fraction = each("90", "100.1%", "4/3", "-0.5", "%", "1/0")
+  expect complaint("a -> b: PET {fraction}")
+    == "'{fraction}' isn't a fraction from 0 to 1, such as 0.25, 25% or 1/4"
+}
+
+test "refuses a bad list, such as one with a decimal comma" {
+  list = each("", "PET", "PET 2,5", "PET 2,", "PET 2 glass 3")
+  expect complaint("feed a -> b: {list}").starts_with("expected a material and an amount per hour")
+  expect complaint("feed a -> b: PET 1, PET 2") == "PET is listed twice"
+}
