@@ -1,0 +1,66 @@
+import ./samples { line_of }
+
+// Lines 1 to 3, before those that a test adds.
+const start = "feed in -> m: PET 6, glass 2\nbin a wants glass\nbin b\n"
+
+fn complaint(lines: Str) -> Text {
+  _ = read("{start}{lines}") catch mistake { return "{mistake.line else 0}: {mistake.message}" }
+  "none"
+}
+
+test "gives each material its own network" {
+  layout = read("""
+    feed in -> m: PET 6, glass 2
+    machine m
+      again -> m: PET 25%
+      out   -> b: rest
+      fines -> a: glass 0.9, PET 1/20
+    bin a wants glass
+    bin b
+    """)
+  expect layout.stations.map(station => station.name) == ["in", "m", "a", "b"]
+  expect layout.stations.map(station => station.wanted) == [none, none, some(1), none]
+  expect layout.belts.map(belt => belt.outlet else "") == ["", "again", "out", "fines"]
+  expect layout.materials == [
+    Material {
+      name: "PET",
+      network: line_of(1, [(0, 1, "6"), (1, 1, "0.25"), (1, 3, "0.7"), (1, 2, "0.05")]),
+    },
+    Material {
+      name: "glass",
+      network: line_of(1, [(0, 1, "2"), (1, 1, "0"), (1, 3, "0.1"), (1, 2, "0.9")]),
+    },
+  ]
+}
+
+test "fractions have to add up to exactly 1" {
+  expect complaint("machine m\nx -> a: PET 0.1, glass 1/3\ny -> b: PET 0.9, glass 2/3") == "none"
+  expect complaint("machine m\nx -> a: PET 0.6\ny -> b: PET 0.5\nz -> b: rest")
+    == "4: the fractions of PET at m are 10.000% over 100%"
+  expect complaint("machine m\nx -> a: PET 0.999999999999999999999, glass 1")
+    == "4: the fractions of PET at m are <0.001% short of 100%, and no outlet takes the rest"
+  expect complaint("machine m\nx -> a: PET 1")
+    == "4: the fractions of glass at m are 100.000% short of 100%, and no outlet takes the rest"
+}
+
+test "refuses a name that's unknown, or used twice" {
+  expect complaint("") == "1: no machine or bin is named m"
+  expect complaint("machine m\nx -> a: pet 1") == "5: no feed has a material named pet"
+  expect complaint("bin m wants pet") == "4: no feed has a material named pet"
+  expect complaint("machine a") == "4: the name a is already used on line 2"
+  expect complaint("machine m\nx -> a: PET 1\nx -> b: rest")
+    == "6: m has an outlet of this name on line 5"
+}
+
+test "refuses belts that make no sense" {
+  expect complaint("machine m") == "4: m has no outlets"
+  expect complaint("machine m\nbin c\nx -> a: rest") == "6: the outlet x isn't under a machine"
+  expect complaint("machine m\nx -> in: rest")
+    == "5: in is a feed, and a belt has to lead to a machine or a bin"
+  expect complaint("machine m\nx -> a: rest\ny -> b: rest")
+    == "6: the rest of m is already taken on line 5"
+}
+
+test "refuses a layout with no feed" {
+  expect read(each("", "bin a")) fails Mistake { line: none, message: "the layout has no feed" }
+}
