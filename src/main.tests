@@ -20,6 +20,25 @@ const small_line_report = """
   residue  -        19.000        -         -
   spare    glass         0        -        0%
 
+  BELTS, per hour
+  From    Outlet  To         PET   glass   Total
+  infeed  -       screen   9.000  20.000  29.000
+  screen  overs   bales    8.000   2.000  10.000
+  screen  again   screen   1.000       0   1.000
+  screen  unders  residue  1.000  18.000  19.000
+
+  MACHINE LOADS, per hour, counting every pass
+  Machine     PET   glass   Total
+  screen   10.000  20.000  30.000
+
+  BALANCE, per hour
+  Bin          PET   glass   Total
+  bales      8.000   2.000  10.000
+  residue    1.000  18.000  19.000
+  spare          0       0       0
+  Total out  9.000  20.000  29.000
+  Total in   9.000  20.000  29.000
+
   """
 
 fn with_tool(scene: fn()) {

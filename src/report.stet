@@ -2,6 +2,7 @@
 import unicode
 import ./figures
 import ./layout { Layout }
+import ./network { Kind }
 import ./plant { TrappedMaterial }
 import ./ratio { Ratio }
 import ./yields { Tally }
@@ -9,12 +10,19 @@ import ./yields { Tally }
 // This stands for a figure that doesn't exist, such as the purity of an empty bin.
 const no_figure = "-"
 
+type Row = List<Text>
+
 pub fn results(layout: Layout, tallies: [Tally], decimals: u8) -> Text {
-  yield_table(layout, tallies, decimals)
+  [
+    yield_table(layout, tallies, decimals),
+    belt_table(layout, tallies, decimals),
+    machine_table(layout, tallies, decimals),
+    balance_table(layout, tallies, decimals),
+  ].join("\n")
 }
 
 fn yield_table(layout: Layout, tallies: [Tally], decimals: u8) -> Text {
-  var rows: List<List<Text>> = [["Bin", "Wants", "Per hour", "Purity", "Recovery"]]
+  var rows: List<Row> = [["Bin", "Wants", "Per hour", "Purity", "Recovery"]]
   for bin, station in layout.stations {
     if station.kind != :bin { continue }
     total = figures.amount(ratio.sum(tallies.map(tally => tally.entering(bin))), decimals)
@@ -30,12 +38,62 @@ fn yield_table(layout: Layout, tallies: [Tally], decimals: u8) -> Text {
   section("YIELD", rows, name_columns: 2)
 }
 
+fn belt_table(layout: Layout, tallies: [Tally], decimals: u8) -> Text {
+  var rows: List<Row> = [material_heading(["From", "Outlet", "To"], layout)]
+  for b, belt in layout.belts {
+    from = layout.stations[belt.from].name
+    to = layout.stations[belt.to].name
+    amounts = tallies.map(tally => tally.on_belt(b))
+    rows.push(material_row([from, belt.outlet else no_figure, to], amounts, decimals))
+  }
+
+  section("BELTS, per hour", rows, name_columns: 3)
+}
+
+fn machine_table(layout: Layout, tallies: [Tally], decimals: u8) -> Text {
+  rows = station_rows(layout, tallies, :machine, decimals)
+  section(
+    "MACHINE LOADS, per hour, counting every pass",
+    [material_heading(["Machine"], layout)] + rows,
+    name_columns: 1,
+  )
+}
+
+fn balance_table(layout: Layout, tallies: [Tally], decimals: u8) -> Text {
+  var rows: List<Row> = [material_heading(["Bin"], layout)]
+  rows.append(station_rows(layout, tallies, :bin, decimals))
+  rows.push(material_row(["Total out"], tallies.map(tally => tally.binned()), decimals))
+  rows.push(material_row(["Total in"], tallies.map(tally => tally.fed()), decimals))
+  section("BALANCE, per hour", rows, name_columns: 1)
+}
+
+// What enters each station of one kind.
+fn station_rows(layout: Layout, tallies: [Tally], kind: Kind, decimals: u8) -> List<Row> {
+  var rows = List<Row>()
+  for number, station in layout.stations {
+    if station.kind != kind { continue }
+    rows.push(material_row([station.name], tallies.map(tally => tally.entering(number)), decimals))
+  }
+
+  rows
+}
+
+fn material_heading(take labels: Row, layout: Layout) -> Row {
+  labels + layout.materials.map(material => material.name) + ["Total"]
+}
+
+// The total is added up before anything is rounded.
+fn material_row(take labels: Row, amounts: [Ratio], decimals: u8) -> Row {
+  total = figures.amount(ratio.sum(amounts), decimals)
+  labels + amounts.map(amount => figures.amount(amount, decimals)) + [total]
+}
+
 fn percent(share: Ratio?, decimals: u8) -> Text {
   share.map(known => figures.percent(known, decimals)) else no_figure
 }
 
 // The first row is the heading. The columns of names come first, and figures fill the others.
-fn section(title: Str, rows: [List<Text>], name_columns: Size) -> Text {
+fn section(title: Str, rows: [Row], name_columns: Size) -> Text {
   var alignments = List.filled(name_columns, unicode.Align.left)
   alignments.grow_to(rows[0].size, :right)
   "{title}\n{unicode.format_table(rows, alignments)}"
