@@ -50,11 +50,17 @@ pub fn divide_exactly(multiple: Nat, factor: Nat) -> Nat {
 
 pub fn Ratio.is_zero(self) -> Bool { @numerator.is_zero() }
 
+// Finding common factors is what takes the time, so `add` and `mul` look for them before the
+// numbers grow (Knuth, The Art of Computer Programming, 4.5.1). The result is in lowest terms.
 pub fn Ratio.add(self, other: Ratio) -> Ratio {
-  in_lowest_terms(
-    @numerator.mul(other.denominator).add(other.numerator.mul(@denominator)),
-    @denominator.mul(other.denominator),
-  )
+  common = @denominator.gcd(other.denominator)
+  only_mine = divide_exactly(@denominator, common)
+  only_theirs = divide_exactly(other.denominator, common)
+  total = in_lowest_terms(@numerator.mul(only_theirs).add(other.numerator.mul(only_mine)), common)
+  Ratio {
+    numerator: total.numerator,
+    denominator: total.denominator.mul(only_mine).mul(only_theirs),
+  }
 }
 
 // Returns none if `other` is the larger.
@@ -64,7 +70,12 @@ pub fn Ratio.checked_sub(self, other: Ratio) -> Ratio? {
 }
 
 pub fn Ratio.mul(self, other: Ratio) -> Ratio {
-  in_lowest_terms(@numerator.mul(other.numerator), @denominator.mul(other.denominator))
+  left = in_lowest_terms(@numerator, other.denominator)
+  right = in_lowest_terms(other.numerator, @denominator)
+  Ratio {
+    numerator: left.numerator.mul(right.numerator),
+    denominator: left.denominator.mul(right.denominator),
+  }
 }
 
 // Returns none if `divisor` is 0.
