@@ -1,0 +1,34 @@
+#!/bin/sh
+# Runs the built program on layouts far larger than a real plant, whose answers are known.
+set -eu
+
+# Prints a row of $1 machines. Each sends $2 of the PET forward and the rest back, and the first
+# sends what goes back to $3. The last sends what goes forward to $4.
+row() {
+  awk -v n="$1" -v forward="$2" -v start="$3" -v end="$4" 'BEGIN {
+    print "feed infeed -> m1: PET 1"
+    for (i = 1; i <= n; i++) {
+      print "machine m" i
+      print "  on -> " (i == n ? end : "m" (i + 1)) ": PET " forward
+      print "  back -> " (i == 1 ? start : "m" (i - 1)) ": rest"
+    }
+    print "bin near wants PET"
+    print "bin far wants PET"
+  }'
+}
+
+# This is the gambler's ruin: with even odds, 1 / (n + 1) of it gets to the far end.
+row 9999 1/2 near far | "$PROGRAM" - > out
+grep -Eq '^far +PET +<0\.001 +100\.000% +0\.010%$' out
+grep -Eq '^near +PET +1\.000 +100\.000% +99\.990%$' out
+
+# The only way out is against the odds, so an item makes about 9^1000 passes. All of it leaves.
+row 1000 0.1 m1 far | "$PROGRAM" - > out
+grep -Eq '^far +PET +1\.000 +100\.000% +100\.000%$' out
+grep -Eq '^m1 +[0-9]{955}\.[0-9]{3} ' out
+
+# With both ends closed, every machine is in the trap.
+code=0
+row 10000 1/2 m1 m1 | "$PROGRAM" - 2> err || code=$?
+[ "$code" = 1 ]
+grep -q 'PET can never leave the loop of m1, m2, .*, m9999, m10000 (' err
