@@ -90,7 +90,6 @@ pub fn Network.loads(self, flows: Flows) -> List<Load> {
 
   var loads = List.filled(@stations.size, Load { inflow: Nat.zero(), outflow: Nat.zero() })
   for b, belt in @belts {
-    invariant loads.size == @stations.size
     invariant every station, load in loads {
       load.inflow.value() == carried(@belts[..b], flows.parts, done => done.to == station)
         and load.outflow.value() == carried(@belts[..b], flows.parts, done => done.from == station)

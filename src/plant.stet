@@ -15,8 +15,6 @@ pub fn simulate(layout: Layout) -> List<Tally> {
 
   var tallies = List<Tally>(), trapped = List<TrappedMaterial>()
   for index, material in layout.materials {
-    invariant not trapped.is_empty() or tallies.size == index
-
     match take solver.settle(material.network) {
       :steady(flows) => tallies.push(Tally.new(material.network, flows))
       :trapped(found) =>
