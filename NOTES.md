@@ -25,3 +25,18 @@ SPEC.md doesn't settle these. Each has the answer that the program gives today.
 5. A printed figure is the exact answer, rounded once. A trace is never shown as nothing, and
    nearly all is never shown as 100%.
 6. A mistake in the file is refused with its line, and never guessed at.
+
+## Other rules
+- A half is rounded up. A trace is shown as `<0.001`, and nearly all as `>99.999%`. `--decimals` is
+  from 0 to 255, and is 3 by default.
+- Totals are added up before they're rounded, so printed figures may not add up in the last place.
+- An empty bin has no purity, and a material with no supply has no recovery. Both are shown as `-`.
+- A number is written as `12`, `0.25`, `.25` or `1/3`, with any number of digits, and with no sign or
+  exponent. Only a fraction may end in `%`.
+- A layout needs a feed. A material exists only if a feed lists it, even if with an amount of 0.
+- A machine has to split every material, even one that never reaches it.
+- Feeds, machines and bins may come in any order, and no two may share a name. Nor may two outlets
+  of one machine. A name has no space, comma, colon, `->` or control character.
+- A machine or a bin that nothing leads to is allowed, and is shown as empty.
+- The report's rows and materials are in the order of the file.
+- Only one mistake in a file is reported at a time.
