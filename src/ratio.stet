@@ -14,6 +14,39 @@ pub spec fn Ratio.equals(self, numerator: Int, denominator: Int) -> Bool {
   @numerator.value() * denominator == numerator * @denominator.value()
 }
 
+// A fraction as it's worked at school, with nothing canceled. Claims use it to say what's right.
+pub spec data Fraction { top: Int, bottom: Int }
+
+pub spec fn Ratio.exact(self) -> Fraction {
+  Fraction { top: @numerator.value(), bottom: @denominator.value() }
+}
+
+// A bottom of 0 is ruled out, since 0/0 would pass for any number.
+pub spec fn Ratio.is_exactly(self, fraction: Fraction) -> Bool {
+  fraction.bottom > 0 and @equals(fraction.top, fraction.bottom)
+}
+
+pub spec fn Fraction.plus(self, other: Fraction) -> Fraction {
+  Fraction { top: @top * other.bottom + other.top * @bottom, bottom: @bottom * other.bottom }
+}
+
+pub spec fn Fraction.minus(self, other: Fraction) -> Fraction {
+  Fraction { top: @top * other.bottom - other.top * @bottom, bottom: @bottom * other.bottom }
+}
+
+pub spec fn Fraction.times(self, other: Fraction) -> Fraction {
+  Fraction { top: @top * other.top, bottom: @bottom * other.bottom }
+}
+
+pub spec fn Fraction.over(self, other: Fraction) -> Fraction {
+  Fraction { top: @top * other.bottom, bottom: @bottom * other.top }
+}
+
+pub spec fn exact_sum(terms: [Fraction]) -> Fraction {
+  last = terms.last() else return Fraction { top: 0, bottom: 1 }
+  exact_sum(terms[..terms.size - 1]).plus(last)
+}
+
 pub fn Ratio.whole(number: u64) -> Ratio {
   claim result.numerator.value() == number, result.denominator.value() == 1
 
@@ -53,6 +86,8 @@ pub fn Ratio.is_zero(self) -> Bool { @numerator.is_zero() }
 // Finding common factors is what takes the time, so `add` and `mul` look for them before the
 // numbers grow (Knuth, The Art of Computer Programming, 4.5.1). The result is in lowest terms.
 pub fn Ratio.add(self, other: Ratio) -> Ratio {
+  claim result.is_exactly(@exact().plus(other.exact()))
+
   common = @denominator.gcd(other.denominator)
   only_mine = divide_exactly(@denominator, common)
   only_theirs = divide_exactly(other.denominator, common)
@@ -65,11 +100,16 @@ pub fn Ratio.add(self, other: Ratio) -> Ratio {
 
 // Returns none if `other` is the larger.
 pub fn Ratio.checked_sub(self, other: Ratio) -> Ratio? {
+  spec exact = @exact().minus(other.exact())
+  claim if result is some(left) { left.is_exactly(exact) } else { exact.top < 0 }
+
   difference = try @numerator.mul(other.denominator).checked_sub(other.numerator.mul(@denominator))
   in_lowest_terms(difference, @denominator.mul(other.denominator))
 }
 
 pub fn Ratio.mul(self, other: Ratio) -> Ratio {
+  claim result.is_exactly(@exact().times(other.exact()))
+
   left = in_lowest_terms(@numerator, other.denominator)
   right = in_lowest_terms(other.numerator, @denominator)
   Ratio {
@@ -80,12 +120,22 @@ pub fn Ratio.mul(self, other: Ratio) -> Ratio {
 
 // Returns none if `divisor` is 0.
 pub fn Ratio.checked_div(self, divisor: Ratio) -> Ratio? {
+  claim (result is none) == divisor.is_zero()
+  claim if result is some(quotient) { quotient.is_exactly(@exact().over(divisor.exact())) }
+
   Ratio.of(@numerator.mul(divisor.denominator), @denominator.mul(divisor.numerator))
 }
 
 pub fn sum(ratios: [Ratio]) -> Ratio {
+  claim result.is_exactly(exact_sum(ratios.map(ratio => ratio.exact())))
+
   var total = Ratio.whole(0)
-  for ratio in ratios { total = total.add(ratio) }
+  for i, ratio in ratios {
+    invariant total.is_exactly(exact_sum(ratios[..i].map(done => done.exact())))
+
+    total = total.add(ratio)
+  }
+
   total
 }
 

@@ -1,3 +1,5 @@
+import arrays
+
 type Divisor = u16 where it > 0
 
 fn fraction(numerator: u64, denominator: u64) -> Ratio? {
@@ -14,6 +16,26 @@ test "arithmetic agrees with the school rules" (p: u16, q: Divisor, r: u16, s: D
   expect left.checked_div(right) == fraction(a * d, b * c)
   expect left.checked_sub(right)
     == if a * d < c * b { none } else { fraction(a * d - c * b, b * d) }
+}
+
+// The values are proved, but not that `gcd` is right, or that a result is in lowest terms.
+test "long results are in lowest terms" (factors: [[u64; 2]; 6]) {
+  [a, b, c, d, common, crossed] =
+    arrays.map(factors, limbs => Nat.from_limbs(limbs).add(Nat.from_u64(1)))
+  left = Ratio.of(a.mul(crossed), b.mul(common)) else panic("no factor is 0")
+  right = Ratio.of(c, d.mul(common).mul(crossed)) else panic("no factor is 0")
+
+  for answer in [left, right, left.add(right), left.mul(right)] {
+    expect euclid(answer.numerator, answer.denominator) == Nat.from_u64(1)
+  }
+
+  expect left.add(right).checked_sub(right) == left
+  expect left.mul(right).checked_div(right) == left
+}
+
+fn euclid(a: Nat, b: Nat) -> Nat {
+  division = a.div_rem(b) else return a
+  euclid(b, division.remainder)
 }
 
 test "equal values are ==" {
