@@ -139,8 +139,31 @@ pub fn sum(ratios: [Ratio]) -> Ratio {
   total
 }
 
+// The number that a text stands for. It's none if the text isn't a number.
+pub spec fn written(text: Str) -> Fraction? {
+  if text.cut('/') is (above, some(below)) {
+    if not is_digits(above) or not is_digits(below) or value_of_digits(below, 10) == 0 {
+      return none
+    }
+
+    return Fraction { top: value_of_digits(above, 10), bottom: value_of_digits(below, 10) }
+  }
+
+  (whole, after_point) = text.cut('.')
+  decimals = after_point else ""
+  if not is_digits(whole + decimals) { return none }
+  Fraction { top: value_of_digits(whole + decimals, 10), bottom: big.power(10, decimals.size) }
+}
+
+pub spec fn is_digits(text: [u8]) -> Bool {
+  text.size > 0 and every c in text { '0' <= c <= '9' }
+}
+
 // Reads a number such as 12, 0.25, .25 or 1/3, with any number of digits.
 pub fn parse(text: Str) -> Ratio? {
+  claim (result is none) == (written(text) is none)
+  claim if result is some(number) and written(text) is some(exact) { number.is_exactly(exact) }
+
   if text.cut('/') is (above, some(below)) {
     return Ratio.of(try parse_digits(above), try parse_digits(below))
   }
