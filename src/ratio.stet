@@ -5,6 +5,8 @@
 import big { Nat }
 import system
 
+part proofs/ratio
+
 // Every fraction is made in lowest terms, so `==` compares values.
 pub type Ratio { pub readonly numerator: Nat, pub readonly denominator: Nat }
   claim @denominator.value() > 0

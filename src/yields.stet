@@ -1,10 +1,15 @@
 // What a steady flow comes to: the amounts per hour, and each bin's purity and recovery.
 import big { Nat }
 import ./network { Belt, Flows, Load, Network, carried, steady_flow_is_conserved }
-import ./ratio { Ratio }
+import ./ratio { Fraction, Ratio, exact_sum }
 
 // One material's steady flow, added up. The report can't be given a flow that isn't steady.
-pub type Tally { network: Network, flows: Flows, loads: List<Load>, supply: Nat }
+pub type Tally {
+  pub readonly network: Network,
+  pub readonly flows: Flows,
+  loads: List<Load>,
+  supply: Nat,
+}
   claim @network.is_steady(@flows)
   claim @supply.value() == @network.fed(@flows)
   claim @loads.size == @network.stations.size
@@ -12,6 +17,7 @@ pub type Tally { network: Network, flows: Flows, loads: List<Load>, supply: Nat 
 
 pub fn Tally.new(take network: Network, take flows: Flows) -> Tally {
   proved require network.is_steady(flows)
+  claim result.network == network, result.flows == flows
 
   loads = network.loads(flows)
   supply = total(network.belts, flows.parts, belt => network.stations.get(belt.from) == :feed)
@@ -38,9 +44,31 @@ fn Tally.per_hour(self, parts: Nat) -> Ratio {
   Ratio.of(parts, @flows.scale) else panic("the scale isn't 0")
 }
 
-pub fn Tally.on_belt(self, belt: Size) -> Ratio { @per_hour(@flows.parts[belt]) }
+pub fn Tally.on_belt(self, belt: Size) -> Ratio {
+  require belt < @network.belts.size
+  claim result.equals(@flows.parts[belt].value(), @flows.scale.value())
 
-pub fn Tally.entering(self, station: Size) -> Ratio { @per_hour(@loads[station].inflow) }
+  // That's what its feed brings, or its fraction of what `entering` gives for its machine.
+  spec from = @network.belts[belt].from
+  spec amount = @network.belts[belt].amount.exact()
+  claim result.is_exactly(
+    if @network.stations[from] == :feed { amount } else { amount.times(@inflow(from)) }
+  )
+
+  @per_hour(@flows.parts[belt])
+}
+
+// What the belts into a station bring per hour.
+pub spec fn Tally.inflow(self, station: Int) -> Fraction {
+  Fraction { top: @network.inflow(@flows, station), bottom: @flows.scale.value() }
+}
+
+pub fn Tally.entering(self, station: Size) -> Ratio {
+  require station < @network.stations.size
+  claim result.is_exactly(@inflow(station))
+
+  @per_hour(@loads[station].inflow)
+}
 
 pub fn Tally.fed(self) -> Ratio {
   claim result.equals(@network.fed(@flows), @flows.scale.value())
@@ -75,6 +103,23 @@ pub fn Tally.recovery(self, bin: Size) -> Ratio? {
 
 // How much of all that's in this bin is the wanted material. It's none if the bin is empty.
 pub fn purity(tallies: [Tally], bin: Size, wanted: Size) -> Ratio? {
+  require wanted < tallies.size
+  spec inflows = tallies.map(tally => tally.inflow(bin))
+  claim (result is none) == every inflow in inflows { inflow.top == 0 }
+  claim if result is some(share) { share.is_exactly(inflows[wanted].over(exact_sum(inflows))) }
+
+  // No bin is more than pure, and one with any trace of another material is less.
+  claim if result is some(share) { share.numerator.value() <= share.denominator.value() }
+  claim if result is some(share) {
+    (share.numerator.value() == share.denominator.value())
+      == every material, inflow in inflows { material == wanted or inflow.top == 0 }
+  }
+
   contents = tallies.map(tally => tally.entering(bin))
-  contents[wanted].checked_div(ratio.sum(contents))
+  total = ratio.sum(contents)
+  proof ratio.sums_agree(contents, inflows, total)
+  proof ratio.quotients_agree(contents[wanted], total, inflows[wanted], exact_sum(inflows))
+  proof ratio.sum_is_zero(inflows)
+  proof ratio.sum_covers_term(inflows, wanted)
+  contents[wanted].checked_div(total)
 }
