@@ -16,7 +16,9 @@ pub fn settle(network: Network) -> Outcome {
   }
 
   claim if result is :trapped(found) {
-    found.size > 0 and every trap in found { traps.is_real(network, trap) }
+    found.size > 0 and every trap in found {
+      traps.is_real(network, trap) and traps.is_one_loop(network, trap.machines)
+    }
   }
 
   found = traps.find(network)

@@ -41,6 +41,25 @@ test "the check refuses a false trap" {
   expect not is_real(half_trapped(), Trap { machines: Set.of(machines), route })
 }
 
+test "the check refuses a group that's more than one loop" {
+  // Machine 1 leads into two loops: that of 2 and 3, and that of 4 alone.
+  network = line_of(4, [
+    (0, 1, "5"),
+    (1, 2, "0.5"),
+    (1, 4, "0.5"),
+    (2, 3, "1"),
+    (3, 2, "1"),
+    (3, 1, "0"),
+    (4, 4, "1"),
+  ])
+  expect all_lead_to_each_other(network, Set.of([2, 3]))
+  expect all_lead_to_each_other(network, Set.of([4]))
+
+  machines: List<Int> = each([1, 2, 3, 4], [2, 3, 4, 1], [2, 3, 4], [4, 2, 3])
+  expect is_real(network, Trap { machines: Set.of(machines), route: [0, 1] })
+  expect not all_lead_to_each_other(network, Set.of(machines))
+}
+
 // The stations that material at `start` can get to, in order.
 fn reachable_from(network: Network, start: Int) -> List<Int> {
   var reached: List<Int> = [start]

@@ -38,3 +38,11 @@ proof fn route_stays_outside(network: Network, trap: Trap, flows: Flows, step: I
   prove flows.parts[b].value() > 0
   if trap.machines.has(belt.to) { nothing_enters(network, trap.machines, flows, b) }
 }
+
+proof fn routes_join(network: Network, middle: Int) {
+  claim every from: Int, to: Int {
+    if leads_to(network, from, middle) and leads_to(network, middle, to) {
+      leads_to(network, from, to)
+    }
+  }
+}
