@@ -1,12 +1,21 @@
 // Joins the lines of a file into a plant, and refuses one whose parts don't fit together.
 import ./figures
 import ./network { Kind, Network }
-import ./ratio { Ratio }
+import ./ratio { Fraction, Ratio, exact_sum }
 import ./syntax { Line, Mistake, Share }
 
-// Everything is in the order of the file. Each material's network numbers the stations and the
-// belts as these lists do.
-pub data Layout { stations: List<Station>, belts: List<Belt>, materials: List<Material> }
+part layout_rules
+
+// Everything is in the order of the file.
+pub type Layout {
+  pub readonly stations: List<Station>,
+  pub readonly belts: List<Belt>,
+  pub readonly materials: List<Material>,
+}
+  claim every material in @materials {
+    is_network_of(material.network, material.name, @stations, @belts)
+  }
+  claim has_one_rest_each(@belts)
 
 pub data Station { name: Text, kind: Kind, line: Int, wanted: Size? = none }
 
@@ -32,7 +41,7 @@ pub fn read(file: [u8]) -> Layout {
     stations,
     belts,
     materials: materials.keys()
-      .map(name => Material { name, network: network_of(name, stations, outlets) }),
+      .map(name => Material { name, network: network_of(name, stations, belts, outlets) }),
   }
 }
 
@@ -120,10 +129,16 @@ fn find_target(stations: [Station], numbers: Numbers, name: Str, line: Int) -> S
   target
 }
 
-// A station's belts follow it in the file, so joining these lists gives `belts` again.
 fn belts_by_station(stations: [Station], belts: [Belt]) -> List<List<Belt>> {
+  claim if succeeds {
+    is_grouped(result, belts, stations.size) and has_one_rest_each(belts)
+  }
+
   var outlets = List.filled(stations.size, List<Belt>())
-  for belt in belts {
+  for b, belt in belts {
+    invariant is_grouped(outlets, belts[..b], stations.size)
+    invariant has_one_rest_each(belts[..b])
+
     machine = stations[belt.from].name
     for earlier in outlets[belt.from] {
       if earlier.outlet == belt.outlet {
@@ -147,51 +162,69 @@ fn belts_by_station(stations: [Station], belts: [Belt]) -> List<List<Belt>> {
   outlets
 }
 
-fn network_of(material: Str, stations: [Station], outlets: [List<Belt>]) -> Network {
-  var belts = List<network.Belt>()
+fn network_of(material: Str, stations: [Station], belts: [Belt], outlets: [List<Belt>]) -> Network {
+  proved require is_grouped(outlets, belts, stations.size)
+  claim if succeeds { is_network_of(result, material, stations, belts) }
+
+  var rests = List<Ratio>()
   for number, station in stations {
-    amounts = match station.kind {
-      :machine => fractions_of(material, station, outlets[number])
-      :feed | :bin => outlets[number].map(belt => listed_amount(belt, material))
+    invariant rests.size == number
+    invariant every done, rest in rests {
+      if stations[done].kind == :machine {
+        rest.is_exactly(unlisted(outlets[done], material)) and is_all_taken(outlets[done], material)
+      }
     }
 
-    for i, belt in outlets[number] {
-      belts.push(network.Belt { from: belt.from, to: belt.to, amount: amounts[i] })
-    }
+    is_machine = station.kind == :machine
+    rests.push(
+      if is_machine { rest_of(material, station, outlets[number]) } else { Ratio.whole(0) }
+    )
   }
 
-  Network { stations: stations.map(station => station.kind), belts }
+  Network {
+    stations: stations.map(station => station.kind),
+    belts: belts.map(belt => network.Belt {
+      from: belt.from,
+      to: belt.to,
+      amount: if belt.share is :rest { rests[belt.from] } else { listed_amount(belt, material) },
+    }),
+  }
 }
 
 // A belt has none of a material that it doesn't list.
 fn listed_amount(belt: Belt, material: Str) -> Ratio {
+  claim result.exact() == listed(belt, material)
+
   if belt.share is :listed(amounts) and amounts.get(material) is some(amount) { return amount }
   Ratio.whole(0)
 }
 
-// Returns each outlet's fraction of the material. They add up to exactly 1.
-fn fractions_of(material: Str, machine: Station, outlets: [Belt]) -> List<Ratio> {
+// Returns the fraction of the material that the outlets' lists leave over. Unless an outlet takes
+// the rest, that has to be 0.
+fn rest_of(material: Str, machine: Station, outlets: [Belt]) -> Ratio {
+  claim succeeds == (outlets.size > 0 and is_all_taken(outlets, material))
+  claim if succeeds { result.is_exactly(unlisted(outlets, material)) }
+
   line = machine.line
   if outlets.is_empty() {
     fail Mistake { line, message: "{machine.name} has no outlets" }
   }
 
-  var fractions = outlets.map(outlet => listed_amount(outlet, material))
+  fractions = outlets.map(outlet => listed_amount(outlet, material))
   total = ratio.sum(fractions)
+  proof ratio.sums_agree(fractions, outlets.map(outlet => listed(outlet, material)), total)
   subject = "the fractions of {material} at {machine.name}"
   rest = Ratio.whole(1).checked_sub(total) else {
     excess = total.checked_sub(Ratio.whole(1)) else panic("the total is more than 1")
     fail Mistake { line, message: "{subject} are {figures.percent(excess, 3)} over 100%" }
   }
 
-  if outlets.find_where(outlet => outlet.share is :rest) is some(last_resort) {
-    fractions[last_resort] = rest
-  } else if not rest.is_zero() {
+  if not rest.is_zero() and not outlets.any(outlet => outlet.share is :rest) {
     fail Mistake {
       line,
       message: "{subject} are {figures.percent(rest, 3)} short of 100%, and no outlet takes the rest",
     }
   }
 
-  fractions
+  rest
 }
