@@ -28,6 +28,12 @@ pub data Material { name: Text, network: Network }
 type Numbers = Map<Text, Size>
 
 pub fn read(file: [u8]) -> Layout {
+  claim if syntax.read(file) returns lines {
+    if succeeds { result.is_described_by(lines) }
+  }
+
+  claim if syntax.read(file) fails Mistake(_) { fails }
+
   lines = syntax.read(file)
   materials = number_materials(lines)
   if materials.is_empty() {
@@ -47,10 +53,27 @@ pub fn read(file: [u8]) -> Layout {
 
 // The feeds say which materials there are, so that a misspelled one elsewhere is caught.
 fn number_materials(lines: [Line]) -> Numbers {
+  claim is_numbered_in_order(result)
+  claim every name: Text {
+    result.has(name) == any line in lines { feeds(line, name) }
+  }
+
   var materials = Map<Text, Size>()
-  for line in lines {
+  for at, line in lines {
+    invariant is_numbered_in_order(materials)
+    invariant every name: Text {
+      materials.has(name) == any done in lines[..at] { feeds(done, name) }
+    }
+
     :feed(_, _, rates) = line.statement else continue
     for name, _ in rates {
+      invariant is_numbered_in_order(materials)
+      invariant every other: Text {
+        materials.has(other)
+          == ((any done in lines[..at] { feeds(done, other) })
+            or (rates.has(other) and not _rest.has(other)))
+      }
+
       if not materials.has(name) { materials[name] = materials.size }
     }
   }
@@ -63,8 +86,16 @@ fn find_material(materials: Numbers, name: Str, line: Int) -> Size {
 }
 
 fn read_stations(lines: [Line], materials: Numbers) -> List<Station> {
+  proved require is_numbered_in_order(materials)
+  claim if succeeds {
+    are_declared(result, lines, materials.keys()) and have_own_names(result)
+  }
+
   var stations = List<Station>(), first_lines = Map<Text, Int>()
-  for Line { number: line, statement } in lines {
+  for at, Line { number: line, statement } in lines {
+    invariant are_declared(stations, lines[..at], materials.keys())
+    invariant have_own_names(stations), every known in stations { first_lines.has(known.name) }
+
     station = match statement {
       :feed(name, _, _) => Station { name, kind: :feed, line }
       :machine(name) => Station { name, kind: :machine, line }
@@ -90,11 +121,31 @@ fn read_stations(lines: [Line], materials: Numbers) -> List<Station> {
 }
 
 fn read_belts(lines: [Line], stations: [Station], materials: Numbers) -> List<Belt> {
+  claim if succeeds { are_drawn(result, lines, stations) }
+  claim if succeeds {
+    every belt in result {
+      if belt.outlet is not none { lists_only(belt, materials.keys()) }
+    }
+  }
+
   var numbers = Map<Text, Size>()
-  for number, station in stations { numbers[station.name] = number }
+  for number, station in stations {
+    invariant every name, known in numbers { is_named(stations, known, name) }
+
+    numbers[station.name] = number
+  }
 
   var belts = List<Belt>(), latest: Size? = none
-  for Line { number: line, statement } in lines {
+  for at, Line { number: line, statement } in lines {
+    invariant are_drawn(belts, lines[..at], stations)
+    invariant every belt in belts {
+      if belt.outlet is not none { lists_only(belt, materials.keys()) }
+    }
+
+    invariant if latest is some(machine) {
+      open_machine(lines[..at]) is some(name) and is_named(stations, machine, name)
+    }
+
     match statement {
       :feed(name, target, rates) => {
         from = numbers.get(name) else panic("every station has a number")

@@ -55,6 +55,8 @@ test "refuses a name that's unknown, or used twice" {
 test "refuses belts that make no sense" {
   expect complaint("machine m") == "4: m has no outlets"
   expect complaint("machine m\nbin c\nx -> a: rest") == "6: the outlet x isn't under a machine"
+  expect complaint("machine m\nfeed f -> a: PET 1\nx -> a: rest")
+    == "6: the outlet x isn't under a machine"
   expect complaint("machine m\nx -> in: rest")
     == "5: in is a feed, and a belt has to lead to a machine or a bin"
   expect complaint("machine m\nx -> a: rest\ny -> b: rest")

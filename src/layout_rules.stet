@@ -58,3 +58,100 @@ spec fn is_grouped(outlets: [List<Belt>], belts: [Belt], station_count: Int) -> 
     identical(outlets[station][..], belts_from(belts, station))
   }
 }
+
+// The layout has just what these lines say, in their order, with each name standing for one thing.
+pub spec fn Layout.is_described_by(self, lines: [Line]) -> Bool {
+  names = @materials.map(material => material.name)
+  are_declared(@stations, lines, names)
+    and have_own_names(@stations)
+    and are_drawn(@belts, lines, @stations)
+    and (every name: Text {
+      names.has(name) == any line in lines { feeds(line, name) }
+    })
+    and (every m, name in names { not names[..m].has(name) })
+    and every belt in @belts {
+      if belt.outlet is not none { lists_only(belt, names) }
+    }
+}
+
+pub spec fn feeds(line: Line, material: Str) -> Bool {
+  line.statement is :feed(_, _, rates) and rates.has(material)
+}
+
+// There's a station for each line of a feed, a machine or a bin.
+pub spec fn are_declared(stations: [Station], lines: [Line], materials: [Text]) -> Bool {
+  line = lines.last() else return stations.is_empty()
+  above = lines[..lines.size - 1]
+  if line.statement is :outlet(_, _, _) { return are_declared(stations, above, materials) }
+  stations.last() is some(station)
+    and declares(line, station, materials)
+    and are_declared(stations[..stations.size - 1], above, materials)
+}
+
+pub spec fn declares(line: Line, station: Station, materials: [Text]) -> Bool {
+  station.line == line.number and match line.statement {
+    :feed(name, _, _) => station.kind == :feed and station.name == name
+    :machine(name) => station.kind == :machine and station.name == name
+    :bin(name, wanted) => station.kind == :bin and station.name == name and match station.wanted {
+      some(m) => m < materials.size and wanted == materials[m]
+      none => wanted is none
+    }
+    :outlet(_, _, _) => false
+  }
+}
+
+pub spec fn have_own_names(stations: [Station]) -> Bool {
+  every s, station in stations {
+    every earlier in stations[..s] { earlier.name != station.name }
+  }
+}
+
+// There's a belt for each line of a feed or an outlet.
+pub spec fn are_drawn(belts: [Belt], lines: [Line], stations: [Station]) -> Bool {
+  line = lines.last() else return belts.is_empty()
+  above = lines[..lines.size - 1]
+  if line.statement is :machine(_) | :bin(_, _) { return are_drawn(belts, above, stations) }
+  belts.last() is some(belt)
+    and draws(line, open_machine(above), belt, stations)
+    and are_drawn(belts[..belts.size - 1], above, stations)
+}
+
+pub spec fn draws(line: Line, machine: Text?, belt: Belt, stations: [Station]) -> Bool {
+  belt.line == line.number and match line.statement {
+    :feed(name, target, rates) => is_named(stations, belt.from, name)
+      and is_named(stations, belt.to, target)
+      and belt.outlet is none
+      and belt.share is :listed(amounts)
+      and identical(amounts, rates)
+    :outlet(name, target, share) => machine is some(source)
+      and is_named(stations, belt.from, source)
+      and is_named(stations, belt.to, target)
+      and belt.outlet == name
+      and identical(belt.share, share)
+    :machine(_) | :bin(_, _) => false
+  }
+}
+
+// The machine that an outlet belongs to, if it comes right after these lines.
+pub spec fn open_machine(lines: [Line]) -> Text? {
+  line = try lines.last()
+  match line.statement {
+    :machine(name) => name
+    :outlet(_, _, _) => open_machine(lines[..lines.size - 1])
+    :feed(_, _, _) | :bin(_, _) => none
+  }
+}
+
+pub spec fn is_named(stations: [Station], number: Int, name: Str) -> Bool {
+  stations.get(number) is some(station) and station.name == name
+}
+
+pub spec fn lists_only(belt: Belt, materials: [Text]) -> Bool {
+  if belt.share is :listed(amounts) {
+    every name, _ in amounts { materials.has(name) }
+  }
+}
+
+spec fn is_numbered_in_order(numbers: Numbers) -> Bool {
+  every i, entry in numbers.entry_list() { entry.value == i }
+}
