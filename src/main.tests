@@ -1,5 +1,6 @@
 // These tests run the real main on a simulated machine.
 import server/scenarios { CommandResult, run_command, start_command }
+import ./model { Decimals, Plant }
 
 // By hand: the screen takes in x = 9 + x / 10 of PET, so x = 10, and 8 of it is baled.
 const small_line = """
@@ -172,6 +173,31 @@ test "the command agrees with following a batch through the plant" (design: Desi
       cells = run.stdout.lines()[2 + m].words().list()
       expect shows_share(cells[3], held[m][bin], held[0][bin] + held[1][bin])
       expect shows_share(cells[4], held[m][bin], F64(design.rates[m]))
+    }
+  })
+}
+
+test "every cell and every refusal agrees with an exact model" (plant: Plant, decimals: Decimals)
+    with scenarios {
+  loops = plant.traps()
+  with_tool(() => {
+    run = run_command("-d {decimals} -", input: plant.file())
+    if loops.is_empty() {
+      expect run.exit_code == 0 and run.stderr == ""
+      expect run.stdout.lines().map(line => line.words().list().join(" ")) == plant.report(decimals)
+      return
+    }
+
+    expect run.exit_code == 1 and run.stdout == ""
+    expect run.stderr.lines().size == loops.size
+    for i, line in run.stderr.lines() {
+      (complaint, way_in) = line.cut_text(" (it gets there by ")
+      machines = loops[i].machines.join(", ")
+      expect complaint == "sortline: {loops[i].material} can never leave the loop of {machines}"
+
+      // There may be several ways in, and any will do.
+      stops = (way_in else "").trim_suffix(")").split_text(" -> ").map(stop => "{stop}")
+      expect plant.is_way_in(loops[i], stops)
     }
   })
 }

@@ -1,0 +1,249 @@
+// A small plant, its file and its whole report, worked out by Cramer's rule in whole numbers.
+// It uses none of the program's code, so that a mistake there can't be in both.
+import random
+
+// Stations 0 to 2 are bins, 3 to 5 are machines, and 6 and 7 are feeds.
+const names: List<Text> = ["bales", "cullet", "waste", "screen", "eddy", "optic", "kerb", "trade"]
+const materials: List<Text> = ["PET", "glass"]
+
+pub type Material = Int where 0 <= it <= 1
+pub type Target = Int where 0 <= it <= 5
+pub type Decimals = Int where 0 <= it <= 6
+
+// Rates and fractions are picked from these, in thousandths. The extremes make slow loops, traces
+// and bins that are nearly pure.
+const rates = [2500, 40_000, 1000, 333, 1, 0]
+const fractions = [500, 333, 999, 1, 1000, 0]
+pub type Pick = Int where 0 <= it <= 5
+
+pub data Feed { to: Target, rates: [Pick; 2] }
+pub data Machine { to: Target, fractions: [Pick; 2], rest_to: Target, is_rest_first: Bool }
+
+// `seed` shuffles the stations in the file.
+pub data Plant { wants: [Material?; 3], machines: [Machine; 3], feeds: [Feed; 2], seed: u16 }
+
+data Belt { from: Int, outlet: Text, to: Int, thousandths: [Int; 2] }
+
+fn is_bin(station: Int) -> Bool { station < 3 }
+fn is_feed(station: Int) -> Bool { station >= 6 }
+fn is_machine(station: Int) -> Bool { 3 <= station < 6 }
+
+fn Plant.stations(self) -> List<Int> {
+  var order = List.filled_by(names.size, station => Int(station)), rng = random.new(u64(@seed))
+  rng.shuffle(edit order)
+  order
+}
+
+fn Plant.belts_from(self, from: Int) -> List<Belt> {
+  if is_bin(from) { return [] }
+  if is_feed(from) {
+    Feed { to, rates: [first, second] } = @feeds[from - 6]
+    return [Belt { from, outlet: "-", to, thousandths: [rates[first], rates[second]] }]
+  }
+
+  machine = @machines[from - 3]
+  (first, second) = (fractions[machine.fractions[0]], fractions[machine.fractions[1]])
+  picked = Belt { from, outlet: "picked", to: machine.to, thousandths: [first, second] }
+  rest = Belt {
+    from,
+    outlet: "left",
+    to: machine.rest_to,
+    thousandths: [1000 - first, 1000 - second],
+  }
+
+  if machine.is_rest_first { [rest, picked] } else { [picked, rest] }
+}
+
+fn Plant.belts(self) -> List<Belt> { @stations().flat_map(station => @belts_from(station)) }
+
+pub fn Plant.file(self) -> Text {
+  var file = ""
+  for station in @stations() {
+    if is_bin(station) {
+      wants = @wants[station].map(m => " wants {materials[m]}") else ""
+      file.add("bin {names[station]}{wants}\n")
+    } else if is_machine(station) {
+      file.add("machine {names[station]}\n")
+    }
+
+    for belt in @belts_from(station) {
+      [pet, glass] = belt.thousandths
+      to = names[belt.to]
+      file.add(match belt.outlet {
+        "-" => "feed {names[station]} -> {to}: PET {pet}/1000, glass {with_point(glass, 3)}\n"
+        "left" => "  left -> {to}: rest\n"
+        _ if pet == 0 => "  picked -> {to}: glass {glass}/1000\n"
+        else => "  picked -> {to}: glass {with_point(glass, 1)}%, PET {with_point(pet, 3)}\n"
+      })
+    }
+  }
+
+  file
+}
+
+// The stations that a material can get to from `starts`, in the order of the file.
+fn Plant.reached(self, material: Int, starts: [Int]) -> List<Int> {
+  var reached = Set.of(starts)
+  belts = @belts()
+  for _ in names {
+    for belt in belts {
+      if reached.has(belt.from) and belt.thousandths[material] > 0 { reached.add(belt.to) }
+    }
+  }
+
+  @stations().filter(station => reached.has(station))
+}
+
+pub data Loop { material: Text, machines: List<Text> }
+
+// A machine traps a material if that gets there, and comes back from wherever it goes next.
+pub fn Plant.traps(self) -> List<Loop> {
+  var loops = List<Loop>()
+  for m, material in materials {
+    for station in @reached(m, [6, 7]) {
+      onward = @reached(m, [station])
+      if is_machine(station) and onward.all(next => @reached(m, [next]).has(station)) {
+        loops.push_unique(Loop { material, machines: onward.map(machine => names[machine]) })
+      }
+    }
+  }
+
+  loops
+}
+
+// Whether some of the material really travels along these stations, from a feed into the loop.
+pub fn Plant.is_way_in(self, trap: Loop, stops: [Text]) -> Bool {
+  m = materials.find(trap.material) else panic("a loop's material is known")
+  names[6..].has(stops[0])
+    and trap.machines.has(stops[stops.size - 1])
+    and every i in 1..stops.size {
+      @belts().any(belt => {
+        names[belt.from] == stops[i - 1] and names[belt.to] == stops[i] and belt.thousandths[m] > 0
+      })
+    }
+}
+
+fn determinant(rows: [[i128; 3]; 3]) -> i128 {
+  [[a, b, c], [d, e, f], [g, h, i]] = rows
+  a * (e * i - f * h) - b * (d * i - f * g) + c * (d * h - e * g)
+}
+
+// Belt b carries `parts[b] / scale` thousandths per hour.
+data Solution { parts: List<i128>, scale: i128 }
+
+// What enters a machine is what the feeds bring it, plus its share of what enters each machine.
+fn Plant.solve(self, material: Int) -> Solution {
+  reached = @reached(material, [6, 7])
+  var matrix: [[i128; 3]; 3] = [[1000, 0, 0], [0, 1000, 0], [0, 0, 1000]], fed = [i128(0); 3]
+  for belt in @belts() {
+    if not is_machine(belt.to) or not reached.has(belt.from) { continue }
+    if is_feed(belt.from) {
+      fed[belt.to - 3] += belt.thousandths[material]
+    } else {
+      matrix[belt.to - 3][belt.from - 3] -= belt.thousandths[material]
+    }
+  }
+
+  scale = determinant(matrix)
+  parts = @belts().map(belt => {
+    if is_feed(belt.from) { return scale * belt.thousandths[material] }
+    var replaced = copy matrix
+    for row in 0..3 { replaced[row][belt.from - 3] = fed[row] }
+    determinant(replaced) * belt.thousandths[material]
+  })
+
+  Solution { parts, scale }
+}
+
+// Both materials' flows, over one scale, with how to print them.
+data Flows { belts: List<Belt>, parts: [List<i128>; 2], scale: i128, decimals: Int }
+
+fn Flows.carried(self, counts: fn(Belt) -> Bool) -> [i128; 2] {
+  var totals = [i128(0); 2]
+  for b, belt in @belts {
+    if counts(belt) {
+      for m in 0..2 { totals[m] += @parts[m][b] }
+    }
+  }
+
+  totals
+}
+
+fn Flows.cells(self, counts: fn(Belt) -> Bool) -> Text {
+  [pet, glass] = @carried(counts)
+  [pet, glass, pet + glass].map(parts => amount(parts, @scale, @decimals)).join(" ")
+}
+
+// The report of a plant with no trap, with one space between columns.
+pub fn Plant.report(self, decimals: Int) -> List<Text> {
+  (pet, glass) = (@solve(0), @solve(1))
+  flows = Flows {
+    belts: @belts(),
+    parts: [pet.parts.map(part => part * glass.scale), glass.parts.map(part => part * pet.scale)],
+    scale: pet.scale * glass.scale * 1000,
+    decimals,
+  }
+
+  bins = @stations().filter(station => is_bin(station))
+  machines = @stations().filter(station => is_machine(station))
+  supply = flows.carried(belt => is_feed(belt.from))
+
+  var lines: List<Text> = ["YIELD", "Bin Wants Per hour Purity Recovery"]
+  for bin in bins {
+    held = flows.carried(belt => belt.to == bin)
+    whole = held[0] + held[1]
+    total = amount(whole, flows.scale, decimals)
+    if @wants[bin] is some(m) {
+      shares = "{percent(held[m], whole, decimals)} {percent(held[m], supply[m], decimals)}"
+      lines.push("{names[bin]} {materials[m]} {total} {shares}")
+    } else {
+      lines.push("{names[bin]} - {total} - -")
+    }
+  }
+
+  lines.append(["", "BELTS, per hour", "From Outlet To PET glass Total"])
+  for belt in flows.belts {
+    cells = flows.cells(other => other == belt)
+    lines.push("{names[belt.from]} {belt.outlet} {names[belt.to]} {cells}")
+  }
+
+  lines.append(["", "MACHINE LOADS, per hour, counting every pass", "Machine PET glass Total"])
+  for machine in machines {
+    lines.push("{names[machine]} {flows.cells(belt => belt.to == machine)}")
+  }
+
+  lines.append(["", "BALANCE, per hour", "Bin PET glass Total"])
+  for bin in bins {
+    lines.push("{names[bin]} {flows.cells(belt => belt.to == bin)}")
+  }
+
+  lines.push("Total out {flows.cells(belt => is_bin(belt.to))}")
+  lines.push("Total in {flows.cells(belt => is_feed(belt.from))}")
+  lines
+}
+
+fn one(decimals: Int) -> i128 { i128(Int.pow(10, decimals)) }
+
+fn nearest(top: i128, bottom: i128, decimals: Int) -> i128 {
+  (2 * top * one(decimals) + bottom) / (2 * bottom)
+}
+
+fn with_point(units: i128, decimals: Int) -> Text {
+  if decimals == 0 { return "{units}" }
+  "{units / one(decimals)}.{Int(units % one(decimals)).zero_pad(decimals)}"
+}
+
+fn amount(top: i128, bottom: i128, decimals: Int) -> Text {
+  if top == 0 { return "0" }
+  units = nearest(top, bottom, decimals)
+  if units == 0 { "<{with_point(1, decimals)}" } else { with_point(units, decimals) }
+}
+
+fn percent(part: i128, whole: i128, decimals: Int) -> Text {
+  if whole == 0 { return "-" }
+  if part < whole and nearest(100 * part, whole, decimals) == 100 * one(decimals) {
+    return ">{with_point(100 * one(decimals) - 1, decimals)}%"
+  }
+
+  "{amount(100 * part, whole, decimals)}%"
+}
