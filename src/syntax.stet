@@ -1,6 +1,6 @@
 // Reads the lines of a layout file, each by itself. README.md describes the format.
 import unicode
-import ./ratio { Ratio }
+import ./ratio { Fraction, Ratio }
 
 // `line` is none if the mistake is in the file as a whole.
 pub data Mistake { line: Int?, message: Text }
@@ -94,10 +94,30 @@ fn read_list(list: Str, quantity: Quantity) -> Map<Text, Ratio> {
   by_material
 }
 
+// The number that a text stands for. Only a fraction may end in %, and none is more than 1.
+spec fn written_number(text: Str, quantity: Quantity) -> Fraction? {
+  if quantity == :rate { return ratio.written(text) }
+  fraction = if text.ends_with("%") {
+    (try ratio.written(text[..text.size - 1])).over(Fraction { top: 100, bottom: 1 })
+  } else {
+    try ratio.written(text)
+  }
+
+  if fraction.top <= fraction.bottom { fraction } else { none }
+}
+
 fn read_number(text: Str, quantity: Quantity) -> Ratio? {
+  spec written = written_number(text, quantity)
+  claim (result is none) == (written is none)
+  claim if result is some(number) and written is some(exact) { number.is_exactly(exact) }
+
   if quantity == :rate { return ratio.parse(text) }
   (digits, whole) = if text.strip_suffix("%") is some(percent) { (percent, 100) } else { (text, 1) }
-  fraction = try (try ratio.parse(digits)).checked_div(Ratio.whole(u64(whole)))
+  (number, divisor) = (try ratio.parse(digits), Ratio.whole(u64(whole)))
+  fraction = try number.checked_div(divisor)
+  spec top = ratio.written(digits) else number.exact()
+  proof ratio.quotients_agree(number, divisor, top, divisor.exact())
+  proof ratio.over_one_in_either_form(fraction, top.over(divisor.exact()))
   if fraction.numerator.compare(fraction.denominator) > 0 { return none }
   fraction
 }

@@ -68,3 +68,8 @@ pub proof fn quotients_agree(part: Ratio, whole: Ratio, top: Fraction, bottom: F
     if share.is_exactly(part.exact().over(whole.exact())) { share.is_exactly(top.over(bottom)) }
   }
 }
+
+pub proof fn over_one_in_either_form(ratio: Ratio, value: Fraction) {
+  require ratio.is_exactly(value)
+  claim (ratio.numerator.value() > ratio.denominator.value()) == (value.top > value.bottom)
+}
