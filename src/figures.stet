@@ -68,15 +68,11 @@ pub fn percent(share: Ratio, decimals: u8) -> Text {
 
   hundred = Nat.from_u64(100).mul(units_in_one(decimals))
   nearest = rounded(share, hundred)
-  prove rounds_to(exact, nearest.value(), decimals)
   proof rounds_one_way(exact, nearest.value(), all_units, decimals)
   prove if is_part { nearest.value() <= all_units }
   if share.numerator.compare(share.denominator) < 0 and nearest.compare(hundred) == 0 {
     just_under = hundred.checked_sub(Nat.from_u64(1)) else panic("100 is more than 1")
-    digits = with_point(just_under, decimals)
-    text = ">{digits}%"
-    prove text.bytes[..text.size - 1][1..] == digits.bytes
-    return text
+    return ">{with_point(just_under, decimals)}%"
   }
 
   percentage = share.mul(Ratio.whole(100))

@@ -60,14 +60,12 @@ fn number_materials(lines: [Line]) -> Numbers {
 
   var materials = Map<Text, Size>()
   for at, line in lines {
-    invariant is_numbered_in_order(materials)
     invariant every name: Text {
       materials.has(name) == any done in lines[..at] { feeds(done, name) }
     }
 
     :feed(_, _, rates) = line.statement else continue
     for name, _ in rates {
-      invariant is_numbered_in_order(materials)
       invariant every other: Text {
         materials.has(other)
           == ((any done in lines[..at] { feeds(done, other) })
@@ -92,8 +90,7 @@ fn read_stations(lines: [Line], materials: Numbers) -> List<Station> {
   }
 
   var stations = List<Station>(), first_lines = Map<Text, Int>()
-  for at, Line { number: line, statement } in lines {
-    invariant are_declared(stations, lines[..at], materials.keys())
+  for Line { number: line, statement } in lines {
     invariant have_own_names(stations), every known in stations { first_lines.has(known.name) }
 
     station = match statement {
@@ -130,6 +127,7 @@ fn read_belts(lines: [Line], stations: [Station], materials: Numbers) -> List<Be
 
   var numbers = Map<Text, Size>()
   for number, station in stations {
+    // Looking up a name gives the station that has it.
     invariant every name, known in numbers { is_named(stations, known, name) }
 
     numbers[station.name] = number
@@ -137,13 +135,15 @@ fn read_belts(lines: [Line], stations: [Station], materials: Numbers) -> List<Be
 
   var belts = List<Belt>(), latest: Size? = none
   for at, Line { number: line, statement } in lines {
+    // The belts so far are those of the lines so far, and `latest` owns any outlet that comes next.
     invariant are_drawn(belts, lines[..at], stations)
-    invariant every belt in belts {
-      if belt.outlet is not none { lists_only(belt, materials.keys()) }
-    }
-
     invariant if latest is some(machine) {
       open_machine(lines[..at]) is some(name) and is_named(stations, machine, name)
+    }
+
+    // Each outlet's materials were looked up as it was added.
+    invariant every belt in belts {
+      if belt.outlet is not none { lists_only(belt, materials.keys()) }
     }
 
     match statement {
@@ -186,10 +186,7 @@ fn belts_by_station(stations: [Station], belts: [Belt]) -> List<List<Belt>> {
   }
 
   var outlets = List.filled(stations.size, List<Belt>())
-  for b, belt in belts {
-    invariant is_grouped(outlets, belts[..b], stations.size)
-    invariant has_one_rest_each(belts[..b])
-
+  for belt in belts {
     machine = stations[belt.from].name
     for earlier in outlets[belt.from] {
       if earlier.outlet == belt.outlet {

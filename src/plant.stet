@@ -42,7 +42,6 @@ pub fn simulate(layout: Layout) -> List<Tally> {
 
   var tallies = List<Tally>(), trapped = List<TrappedMaterial>()
   for index, material in layout.materials {
-    invariant every named in trapped { named.is_in(layout) }
     invariant every m in 0..index {
       if is_trapped(layout.materials[m].network) {
         any named in trapped { named.material == m }

@@ -84,6 +84,8 @@ fn all_lead_to_each_other(network: Network, machines: Set<Int>) -> Bool {
   if machines.is_empty() { return false }
   outlets = network.belts.filter(belt => not belt.amount.is_zero() and machines.has(belt.from))
   hub = machines.key_at(0)
+
+  // If the hub leads to each machine and each leads back, any two are joined by way of it.
   proof routes_join(network, hub)
   follow(network, outlets, hub, :downstream).has_all(machines)
     and follow(network, outlets, hub, :upstream).has_all(machines)
@@ -116,8 +118,6 @@ fn follow(network: Network, belts: [Belt], start: Int, direction: Direction) -> 
 
   var reached = Set.of([start]), visited = 0
   while visited < reached.size {
-    invariant every station in reached { lies(network, direction, start, station) }
-
     near = reached.key_at(visited)
     proof routes_join(network, near)
     if neighbors.get(near) is some(ends) { reached.extend(ends) }

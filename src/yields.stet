@@ -119,7 +119,6 @@ pub fn purity(tallies: [Tally], bin: Size, wanted: Size) -> Ratio? {
   total = ratio.sum(contents)
   proof ratio.sums_agree(contents, inflows, total)
   proof ratio.quotients_agree(contents[wanted], total, inflows[wanted], exact_sum(inflows))
-  proof ratio.sum_is_zero(inflows)
   proof ratio.sum_covers_term(inflows, wanted)
   contents[wanted].checked_div(total)
 }

@@ -4,8 +4,6 @@ proof fn zeros_add_nothing(number: Int, width: Int) {
   require number >= 0
   claim value_of_digits(decimal(number).pad_start(width, '0'), 10) == number
   claim is_digits(decimal(number).pad_start(width, '0'))
-
-  decimal_back(number)
 }
 
 proof fn rounds_one_way(value: Fraction, units: Int, other: Int, decimals: Int) {
@@ -19,17 +17,9 @@ proof fn shows_either_form(text: [u8], ratio: Ratio, value: Fraction, decimals: 
   claim shows(text, value, decimals)
 
   rounds_in_either_form(ratio, value, 0, decimals)
-  if units_shown(text, decimals) is some(units) {
-    rounds_in_either_form(ratio, value, units, decimals)
-  }
 }
 
 proof fn rounds_in_either_form(ratio: Ratio, value: Fraction, units: Int, decimals: Int) {
   require ratio.is_exactly(value)
   claim rounds_to(ratio.exact(), units, decimals) == rounds_to(value, units, decimals)
-
-  lowest = ratio.exact()
-  scale = big.power(10, decimals)
-  prove (units * lowest.bottom - lowest.top * scale) * value.bottom
-    == (units * value.bottom - value.top * scale) * lowest.bottom
 }

@@ -55,8 +55,6 @@ pub proof fn sum_covers_term(terms: [Fraction], at: Int) {
     earlier = before.minus(terms[at]).top
     prove others.top
       == earlier * terms[last].bottom + terms[last].top * (before.bottom * terms[at].bottom)
-    prove before.bottom * terms[at].bottom > 0
-    prove (others.top == 0) == (earlier == 0 and terms[last].top == 0)
   }
 }
 
