@@ -31,8 +31,9 @@ SPEC.md doesn't settle these. Each has the answer that the program gives today.
   from 0 to 255, and is 3 by default.
 - Totals are added up before they're rounded, so printed figures may not add up in the last place.
 - An empty bin has no purity, and a material with no supply has no recovery. Both are shown as `-`.
-- A number is written as `12`, `0.25`, `.25` or `1/3`, with any number of digits, and with no sign or
-  exponent. Only a fraction may end in `%`.
+- A number is written as `12`, `0.25`, `.25`, `12.` or `1/3`, with any number of digits, and with no
+  sign or exponent. Only a fraction may end in `%`.
+- A line ends at LF or CR LF. A CR by itself doesn't end a line, or a comment.
 - A layout needs a feed. A material exists only if a feed lists it, even if with an amount of 0.
 - A machine has to split every material, even one that never reaches it.
 - Feeds, machines and bins may come in any order, and no two may share a name. Nor may two outlets

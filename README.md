@@ -62,20 +62,24 @@ random, 200 take 6 seconds.
 - Each feed's belt carries what arrives, each other belt carries its fraction of all that enters its
   machine, and nothing builds up in a machine.
 - Material really reaches each loop that's refused, and no outlet takes any of it out.
+- Each machine of that loop leads to every other. So it's one loop, and has no machine that only
+  leads into it.
 
 The solver and the search for loops aren't proved. If an answer of theirs failed its check, the
 program would stop with a panic.
 
-**Proved,** for every network of belts:
-- No answer skips those checks.
-- In a flow that passes, what enters the plant equals what leaves it, for each material.
-- A network with such a loop has no steady flow. So none is refused that could have settled, and
-  none that traps material gets a report.
-- A bin's recovery is what enters it over the material's supply, and is never above 100%.
-- The rounding step gives the nearest figure.
+**Proved,** for every run that doesn't panic:
 
-**Only tested:** reading the file into networks; that the checks always pass; that a refusal names
-every loop, and only the machines in it; that a loop which nothing reaches is shown as empty;
-purity; and the report's totals, wording and digits. The tests compare the solver and the whole
-command with a plant that's simply left running, and try rows of up to 10,000 machines whose answers
-are known.
+| About | What's proved | Where the proof stops |
+|-|-|-|
+| Numbers | A number, a fraction or a percentage is read as just what its digits say. Adding, subtracting, multiplying and dividing are exact at any size. | Lowest terms are only tested. The `big` library's own claims are assumed. |
+| The layout | An accepted layout has the stations, belts, materials and wanted materials that its lines give. Each material's network has those stations and belts, with the amounts that are listed, or the rest. Each machine's fractions add up to 1. | Reading each line of text into its names and lists of numbers is only tested. So are the materials' order, that a valid layout is accepted, and the line and wording of a mistake. |
+| The flow | No answer skips the checks above, and each material's flow is checked against its own network. In a flow that passes, what enters the plant equals what leaves it. | That the checks always pass is only tested. So is that a closed loop which nothing reaches is shown as empty. |
+| Traps | Given those checks, a layout is refused as trapping if, and only if, it traps a material, and the refusal lists every such material. A network with a trap has no steady flow, so none is refused that could have settled. | If one material has several traps, that all of them are listed is only tested. So are the message and the exit code. |
+| Yields | The amounts on a belt and into a machine or a bin, and the totals in and out, are those of the checked flow. Purity is a bin's wanted material over all that it holds, and is 100% only if it holds nothing else. Recovery is that material over its supply. Neither is ever above 100%. For a bin that wants a material, purity is missing only if the bin is empty, and recovery only if there's no supply. | Which figure goes in which cell of the report, and which are added up for a Total, is only tested. |
+| Figures | A figure reads back as the exact value, rounded once to the nearest, or is marked `<` or `>`. A trace is never written as nothing, and nearly all is never written as 100%. | Lining them up in columns and printing them is only tested. |
+
+**The tests** compare every cell of the report, and every trap that's named, with an exact model that
+shares no code with the program (src/model.tests). Its plants have two materials, two feeds, three
+machines and three bins, in any order. Other tests compare the solver with a plant that's simply
+left running, and try rows of up to 10,000 machines whose answers are known.

@@ -47,6 +47,7 @@ test "equal values are ==" {
 test "reads whole numbers, decimals and fractions" {
   expect parse("12") == Ratio.whole(12)
   expect parse("0.1") == fraction(1, 10)
+  expect parse("12.") == Ratio.whole(12)
   expect parse(".25") == fraction(1, 4)
   expect parse("007.500") == fraction(15, 2)
   expect parse("2/6") == fraction(1, 3)
