@@ -1,5 +1,3 @@
-import arrays
-
 type Divisor = u16 where it > 0
 
 fn fraction(numerator: u64, denominator: u64) -> Ratio? {
@@ -20,8 +18,8 @@ test "arithmetic agrees with the school rules" (p: u16, q: Divisor, r: u16, s: D
 
 // The values are proved, but not that `gcd` is right, or that a result is in lowest terms.
 test "long results are in lowest terms" (factors: [[u64; 2]; 6]) {
-  [a, b, c, d, common, crossed] =
-    arrays.map(factors, limbs => Nat.from_limbs(limbs).add(Nat.from_u64(1)))
+  numbers = factors.map(limbs => Nat.from_limbs(limbs).add(Nat.from_u64(1)))
+  [a, b, c, d, common, crossed] = numbers else panic("there are six")
   left = Ratio.of(a.mul(crossed), b.mul(common)) else panic("no factor is 0")
   right = Ratio.of(c, d.mul(common).mul(crossed)) else panic("no factor is 0")
 
