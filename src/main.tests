@@ -101,6 +101,17 @@ test "input that can't be used exits with 2" with scenarios {
   })
 }
 
+// Read as part of the comment, the outlet would vanish, and `rest` would quietly take its PET.
+test "a comment that ends at a lone CR doesn't hide the next line" with scenarios {
+  file = small_line.replace("machine screen\n", "machine screen  # the first\r")
+  with_tool(() => {
+    expect run_command("-", input: file) == CommandResult {
+      exit_code: 2,
+      stderr: "sortline: line 2: this holds a line break that isn't LF or CR LF\n",
+    }
+  })
+}
+
 test "the help shows the format" with scenarios {
   with_tool(() => {
     expect run_command("--help").stdout.contains("bin bales wants PET")
