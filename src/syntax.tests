@@ -35,6 +35,50 @@ test "skips comments, blank lines and what Windows adds, and counts every line" 
   expect read([0x0a, 0xff]) fails Mistake { line: some(2), message: "this isn't UTF-8 text" }
 }
 
+// The first two end a line. The others are the rest of Unicode's line breaks, at which one editor
+// starts a new line and another doesn't.
+const line_breaks = ["\n", "\r\n", "\r", "\u{b}", "\u{c}", "\u{85}", "\u{2028}", "\u{2029}"]
+type LineBreak = Int where 0 <= it <= 7
+type Comment = absent | utf8 | latin1
+
+// A line as she sees it. With no statement and no comment, it's blank.
+data SeenLine { has_statement: Bool, comment: Comment, end: LineBreak }
+
+test "every statement that she can see is read, or the file is refused" (seen: List<SeenLine>) {
+  var file = List<u8>(), expected = List<Line>(), number = 1
+  var has_text = false, first_in_doubt: Int? = none
+  for i, line in seen {
+    if line.has_statement or line.comment != :absent {
+      // If there's text since the last LF, it's open to doubt whether this is a new line.
+      if has_text and first_in_doubt is none { first_in_doubt = number }
+      has_text = true
+    }
+
+    if line.has_statement {
+      file.extend("machine m{i} ")
+      expected.push(Line { number, statement: :machine("m{i}") })
+    }
+
+    match line.comment {
+      :absent => {}
+      :utf8 => file.extend("# für Müll…")
+      :latin1 => file.extend([0x23, 0xfc, 0x85, 0xe2])
+    }
+
+    file.extend(line_breaks[line.end])
+    if line.end <= 1 {
+      number += 1
+      has_text = false
+    }
+  }
+
+  if first_in_doubt is some(doubtful) {
+    expect read(file) fails Mistake { line: some(at), .. } and at == doubtful
+  } else {
+    expect read(file) == expected
+  }
+}
+
 test "says what form a line should have" {
   expect complaint("machine big screen") == "expected 'machine NAME'"
   expect complaint("bin a wants") == "expected 'bin NAME' or 'bin NAME wants MATERIAL'"
