@@ -33,7 +33,9 @@ SPEC.md doesn't settle these. Each has the answer that the program gives today.
 - An empty bin has no purity, and a material with no supply has no recovery. Both are shown as `-`.
 - A number is written as `12`, `0.25`, `.25`, `12.` or `1/3`, with any number of digits, and with no
   sign or exponent. Only a fraction may end in `%`.
-- A line ends at LF or CR LF. A CR by itself doesn't end a line, or a comment.
+- A line ends at LF or CR LF. Any other line break (a lone CR, VT, FF, U+0085, U+2028 or U+2029) is
+  a mistake if the line has text on both sides of it, even in a comment.
+- A comment may be in any encoding. The rest of the file is UTF-8.
 - A layout needs a feed. A material exists only if a feed lists it, even if with an amount of 0.
 - A machine has to split every material, even one that never reaches it.
 - Feeds, machines and bins may come in any order, and no two may share a name. Nor may two outlets

@@ -35,12 +35,24 @@ pub fn read(file: [u8]) -> List<Line> {
     (before_comment, _) = bytes.cut('#')
     text = before_comment.utf8()
       else fail Mistake { line: number, message: "this isn't UTF-8 text" }
+    if has_inner_break(bytes) {
+      fail Mistake { line: number, message: "this holds a line break that isn't LF or CR LF" }
+    }
+
     if unicode.trim(text).is_empty() { continue }
     statement = read_statement(text) catch e { fail Mistake { line: number, message: e.message } }
     lines.push(Line { number, statement })
   }
 
   lines
+}
+
+// Editors disagree on whether these characters start a new line, so what follows one could be a
+// statement or more of a comment. A comment may be in any encoding.
+fn has_inner_break(line: [u8]) -> Bool {
+  text = line.utf8_lossy()
+  unicode.trim(text).chars
+    .any(c => c is '\r' | '\u{b}' | '\u{c}' | '\u{85}' | '\u{2028}' | '\u{2029}')
 }
 
 fn read_statement(text: Str) -> Statement {
