@@ -112,6 +112,21 @@ test "a comment that ends at a lone CR doesn't hide the next line" with scenario
   })
 }
 
+// Half of the material goes to each bin, so the first recovers 50%.
+test "a material that two feeds type differently has one supply" with scenarios {
+  (name, retyped) = each(("Gl\u{e4}ser", "Gla\u{308}ser"), ("PET", "PET\u{200b}"))
+  file = """
+    feed kerb -> kept: {name} 1
+    feed trade -> lost: {retyped} 1
+    bin kept wants {name}
+    bin lost
+    """
+  with_tool(() => {
+    expect run_command("-", input: file).stdout.lines()[2].words().list()
+      == ["kept", name, "1.000", "100.000%", "50.000%"]
+  })
+}
+
 test "the help shows the format" with scenarios {
   with_tool(() => {
     expect run_command("--help").stdout.contains("bin bales wants PET")
