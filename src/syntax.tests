@@ -87,9 +87,72 @@ test "says what form a line should have" {
   expect complaint("screen a") == "expected a feed, a machine, a bin or '{outlet_form}'"
 }
 
+// Each row is the ways to type one letter. No row looks like another.
+const letters = [
+  ["P", "P", "P"],
+  ["p", "p", "p"],
+  ["2", "2", "2"],
+  ["²", "²", "²"],
+  ["u", "u", "u"],
+  ["\u{fc}", "u\u{308}", "u\u{200d}\u{308}"],
+  ["\u{c5}", "A\u{30a}", "\u{212b}"],
+  ["\u{1ec7}", "e\u{323}\u{302}", "e\u{302}\u{323}"],
+  ["\u{d55c}", "\u{1112}\u{1161}\u{11ab}", "\u{d558}\u{11ab}"],
+]
+
+const invisibles = [
+  "",
+  "\u{ad}",
+  "\u{200b}",
+  "\u{200c}",
+  "\u{2060}",
+  "\u{3164}",
+  "\u{fe0f}",
+  "\u{feff}",
+]
+
+type Letter = Int where 0 <= it <= 8
+type Way = Int where 0 <= it <= 2
+type Invisible = Int where 0 <= it <= 7
+data Keystroke { letter: Letter, way: Way, before: Invisible, after: Invisible }
+type Typing = List<Keystroke> where it.size > 0
+
+fn typed(typing: Typing) -> Text {
+  typing
+    .map(key => "{invisibles[key.before]}{letters[key.letter][key.way]}{invisibles[key.after]}")
+    .join("")
+}
+
+fn as_seen(typing: Typing) -> Text { typing.map(key => letters[key.letter][0]).join("") }
+
+test "a name is what she sees, wherever it stands and however it's typed" (typing: Typing) {
+  (text, name) = (typed(typing), as_seen(typing))
+  file = """
+    feed {text} -> {text}: {text} 1
+    machine {text}
+    {text} -> {text}: {text} 1
+    bin {text}
+    bin {text} wants {text}
+    """
+  expect statements(file) == [
+    :feed(name, name, amounts([(name, "1")])),
+    :machine(name),
+    :outlet(name, name, :listed(amounts([(name, "1")]))),
+    :bin(name, none),
+    :bin(name, name),
+  ]
+  expect complaint("feed a -> b: {name} 1, {text} 2") == "{name} is listed twice"
+}
+
+test "an invisible character is no name, and doesn't disguise a bad one" {
+  invisible = each(invisibles[1..])
+  expect complaint("bin {invisible}") == "a name is missing"
+  expect complaint("bin a-{invisible}>b").starts_with("'a->b' isn't a name")
+}
+
 test "refuses a bad name" {
   expect complaint("a -> : rest") == "a name is missing"
-  name = each("b c", "b,c", "b->c", "b\u{1b}c")
+  name = each("b c", "b,c", "b->c", "b\u{1b}c", "b\u{202e}c")
   expect complaint("a -> {name}: rest").starts_with("'{name}' isn't a name")
 }
 
