@@ -39,7 +39,9 @@ SPEC.md doesn't settle these. Each has the answer that the program gives today.
 - A layout needs a feed. A material exists only if a feed lists it, even if with an amount of 0.
 - A machine has to split every material, even one that never reaches it.
 - Feeds, machines and bins may come in any order, and no two may share a name. Nor may two outlets
-  of one machine. A name has no space, comma, colon, `->` or control character.
+  of one machine. A name has no space, comma, colon, `#`, `->` or control character.
+- Names that differ only in how an accent was typed, or in invisible characters such as a zero-width
+  space, are the same name. It's printed in Unicode's composed form (NFC), without those characters.
 - A machine or a bin that nothing leads to is allowed, and is shown as empty.
 - The report's rows and materials are in the order of the file.
 - Only one mistake in a file is reported at a time.

@@ -94,12 +94,13 @@ fn read_share(list: Str) -> Share {
 fn read_list(list: Str, quantity: Quantity) -> Map<Text, Ratio> {
   var by_material = Map<Text, Ratio>()
   for item in list.split(',') {
-    [material, number] = unicode.words(item).list() else fail Problem {
+    [word, number] = unicode.words(item).list() else fail Problem {
       message: "expected a material and {quantity.description}, but found '{unicode.trim(item)}'",
     }
 
+    material = read_name(word)
     if by_material.has(material) { fail Problem { message: "{material} is listed twice" } }
-    by_material[read_name(material)] = read_number(number, quantity)
+    by_material[material] = read_number(number, quantity)
       else fail Problem { message: "'{number}' isn't {quantity.description}" }
   }
 
@@ -136,7 +137,7 @@ fn read_number(text: Str, quantity: Quantity) -> Ratio? {
 
 // Names are printed as they are, so one may hold nothing that a terminal would act on.
 fn read_name(text: Str) -> Text {
-  name = unicode.trim(text)
+  name = as_it_looks(unicode.trim(text))
   if name.is_empty() { fail Problem { message: "a name is missing" } }
   if name.contains("->")
       or name.chars.any(c => c.is_space() or c.is_unsafe_to_print() or c is ',' | ':') {
@@ -146,4 +147,15 @@ fn read_name(text: Str) -> Text {
   }
 
   name
+}
+
+// Gives one spelling to text that differs only in invisible characters, or in how its accents were
+// typed. Marks that turn text around are kept, to be refused, since they do change how it looks.
+fn as_it_looks(text: Str) -> Text {
+  var visible = ""
+  for c in text.chars {
+    if not unicode.is_default_ignorable(c) or c.is_unsafe_to_print() { visible.push_char(c) }
+  }
+
+  unicode.nfc(visible)
 }
