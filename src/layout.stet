@@ -153,7 +153,7 @@ fn read_belts(lines: [Line], stations: [Station], materials: Numbers) -> List<Be
         belts.push(Belt { from, outlet: none, to, share: :listed(rates), line })
         latest = none
       }
-      :machine(name) => latest = numbers.get(name)
+      :machine(name) => latest = some(numbers.get(name) else panic("every station has a number"))
       :bin(_, _) => latest = none
       :outlet(name, target, share) => {
         from = latest else fail Mistake { line, message: "the outlet {name} isn't under a machine" }
