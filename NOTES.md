@@ -13,6 +13,16 @@ SPEC.md doesn't settle these. Each has the answer that the program gives today.
   or give one outlet the `rest`.
 - **Does every bin have one wanted material?** It has at most one. A bin for residue may have none,
   and then has no purity or recovery.
+- **Should a material that's misspelled in a feed be caught?** It isn't, since the feeds say which
+  materials there are. `PET` in one feed and `pet` or `PTE` in another are two materials, each with
+  its own column and supply, so PET's recovery leaves the second feed out. The alternative is a line
+  that declares the materials, or refusing names that differ only in capitals.
+- **May an outlet be named `feed`?** Yes, no word is reserved. So if she forgets a feed's name, as
+  in `feed -> screen: PET 0.5` right under a machine that has a `rest`, it's read as one more outlet.
+  The alternative is to refuse that name.
+- **Does `#` begin a comment in the middle of a word?** Yes. So resin codes such as `PET#1` can't be
+  names: `wants PET#1` is read as `wants PET`, and an outlet named `#1` is a comment. The alternative
+  is to require a space on both sides of it.
 
 ## Rules that must always hold
 1. For each material, what enters the plant equals what leaves it.

@@ -50,12 +50,13 @@ If a material reaches a loop that it can never leave, there's no report, and eac
     sortline: film can never leave the loop of a, b (it gets there by in -> a)
 
 The exit code is 1 for that, 2 for a mistake in the file or the command line, and 3 if the report
-can't be written.
+can't be written. If its reader goes away first, as `| head` may, the code is 141.
 
 ## Size
 Exact numbers get longer as a line does. With 10 materials and loops all along the line, 200
 machines take a third of a second, and 1,000 take 15 seconds. If their belts join machines at
-random, 200 take 6 seconds.
+random, 200 take 6 seconds. Even with short numbers, the time grows at least as the square of the
+size: 40,000 machines in a row, 40,000 outlets on one machine or 20,000 traps take 3 or 4 seconds.
 
 ## What's proved, checked and tested
 **Checked on every run,** exactly, before anything is printed:
@@ -73,7 +74,7 @@ program would stop with a panic.
 | About | What's proved | Where the proof stops |
 |-|-|-|
 | Numbers | A number, a fraction or a percentage is read as just what its digits say. Adding, subtracting, multiplying and dividing are exact at any size. | Lowest terms are only tested. The `big` library's own claims are assumed. |
-| The layout | An accepted layout has the stations, belts, materials and wanted materials that its lines give. Each material's network has those stations and belts, with the amounts that are listed, or the rest. Each machine's fractions add up to 1. | Reading each line of text into its names and lists of numbers is only tested. So are the materials' order, that a valid layout is accepted, and the line and wording of a mistake. |
+| The layout | An accepted layout has the stations, belts, materials and wanted materials that its lines give. Each material's network has those stations and belts, with the amounts that are listed, or the rest. Each machine's fractions add up to 1. | Splitting the file into lines, and reading each into its names and lists of numbers, is only tested. So are the materials' order, that a valid layout is accepted, and the line and wording of a mistake. |
 | The flow | No answer skips the checks above, and each material's flow is checked against its own network. In a flow that passes, what enters the plant equals what leaves it. | That the checks always pass is only tested. So is that a closed loop which nothing reaches is shown as empty. |
 | Traps | Given those checks, a layout is refused as trapping if, and only if, it traps a material, and the refusal lists every such material. A network with a trap has no steady flow, so none is refused that could have settled. | If one material has several traps, that all of them are listed is only tested. So are the message and the exit code. |
 | Yields | The amounts on a belt and into a machine or a bin, and the totals in and out, are those of the checked flow. Purity is a bin's wanted material over all that it holds, and is 100% only if it holds nothing else. Recovery is that material over its supply. Neither is ever above 100%. For a bin that wants a material, purity is missing only if the bin is empty, and recovery only if there's no supply. | Which figure goes in which cell of the report, and which are added up for a Total, is only tested. |
@@ -82,4 +83,5 @@ program would stop with a panic.
 **The tests** compare every cell of the report, and every trap that's named, with an exact model that
 shares no code with the program (src/model.tests). Its plants have two materials, two feeds, three
 machines and three bins, in any order. Other tests compare the solver with a plant that's simply
-left running, and try rows of up to 10,000 machines whose answers are known.
+left running, and try plants whose answers are known, with up to 12 materials or 10,000 machines.
+The reader is tested on every kind of line break, and on names that are typed in several ways.
