@@ -42,6 +42,10 @@ const small_line_report = """
 
   """
 
+fn refusal(line: Int, message: Str) -> CommandResult {
+  CommandResult { exit_code: 2, stderr: "sortline: line {line}: {message}\n" }
+}
+
 fn with_tool(scene: fn()) {
   scenarios.run(main, autostart: false, files: [("line.txt", small_line)], scene)
 }
@@ -124,6 +128,65 @@ test "a material that two feeds type differently has one supply" with scenarios 
   with_tool(() => {
     expect run_command("-", input: file).stdout.lines()[2].words().list()
       == ["kept", name, "1.000", "100.000%", "50.000%"]
+  })
+}
+
+test "a # for pounds or a resin code doesn't drop the rest of its line" with scenarios {
+  pounds = "bin bales wants PET\nfeed tip -> bales: PET 900#, glass 100#\n"
+  outlet = """
+    feed tip -> screen: PET 10, glass 1
+    machine screen
+      #1 -> bales: PET 80%
+      unders -> residue: rest
+    bin bales wants PET
+    bin residue
+    """
+  resin_code = "feed tip -> bales: PET 9, glass 1\n# One bin.\n\nbin bales wants PET #1\n"
+  (file, line) = each((pounds, 2), (outlet, 3), (resin_code, 4))
+  message = "a name or a number can't hold a #; put a space on each side of a comment's #"
+  with_tool(() => {
+    expect run_command("-", input: file) == refusal(line, message)
+  })
+}
+
+test "comments are skipped, whatever follows their first #" with scenarios {
+  file = """
+    \u{feff}## Screens
+    feed tip -> screen: PET 10, glass 2\t#tonnes
+    machine screen #
+      #again -> screen: PET 10%
+      overs -> bales: PET 80%, glass 1/4 # resin #1, 900#
+      unders -> residue: rest
+    # 2 bins
+    bin bales wants PET
+    bin residue
+    """
+  stdout = """
+    YIELD
+    Bin      Wants  Per hour   Purity  Recovery
+    bales    PET       8.500  94.118%   80.000%
+    residue  -         3.500        -         -
+
+    BELTS, per hour
+    From    Outlet  To          PET  glass   Total
+    tip     -       screen   10.000  2.000  12.000
+    screen  overs   bales     8.000  0.500   8.500
+    screen  unders  residue   2.000  1.500   3.500
+
+    MACHINE LOADS, per hour, counting every pass
+    Machine     PET  glass   Total
+    screen   10.000  2.000  12.000
+
+    BALANCE, per hour
+    Bin           PET  glass   Total
+    bales       8.000  0.500   8.500
+    residue     2.000  1.500   3.500
+    Total out  10.000  2.000  12.000
+    Total in   10.000  2.000  12.000
+
+    """
+  with_tool(() => {
+    expect run_command("-", input: file) == CommandResult { stdout }
   })
 }
 
