@@ -35,6 +35,45 @@ test "skips comments, blank lines and what Windows adds, and counts every line" 
   expect read([0x0a, 0xff]) fails Mistake { line: some(2), message: "this isn't UTF-8 text" }
 }
 
+const spaces: List<Text> = [" ", "\t", "\u{a0}", "\u{2003}", "\u{202f}", "\u{3000}"]
+const digits: List<Text> = ["0", "1", "2", "3", "4", "5", "6", "7", "8", "9"]
+
+// None of these is a space, though the UTF-8 of à ends in the same byte as a no-break space's.
+const other_marks: List<Text> = ["x", "à", "\u{200b}", "/", ":", "²", "\u{661}"]
+
+const sample_lines = [
+  "feed tip -> screen: PET 90, glass 1/3",
+  "machine m2",
+  "  overs->bales:PET 12.5%",
+  "bin bales wants PET",
+]
+
+fn outcome(file: Str) -> (List<Line>, Mistake?) {
+  lines = read(file) catch mistake { return ([], mistake) }
+  (lines, none)
+}
+
+test "a # anywhere in a line begins a comment by the rule, or else that line is refused" {
+  (above, line) = each(("", 1), ("\u{feff}", 1), ("bin waste # a\r\n", 2))
+  statement = each(sample_lines)
+  for at in 0..=statement.size {
+    for before in spaces + digits + other_marks + [""] {
+      for after in spaces + digits + other_marks + ["", "#", "#1", " 900#"] {
+        (left, right) = ("{statement[..at]}{before}", "{after}{statement[at..]}")
+        file = "{above}{left}#{right}"
+        is_set_apart = left == "" or spaces.any(space => left.ends_with(space))
+        if is_set_apart and not digits.any(digit => right.starts_with(digit)) {
+          expect outcome(file) == outcome("{above}{left}")
+        } else {
+          expect read(file) fails Mistake { line: some(refused), message }
+            and refused == line
+            and message.ends_with("put a space on each side of a comment's #")
+        }
+      }
+    }
+  }
+}
+
 // The first two end a line. The others are the rest of Unicode's line breaks, at which one editor
 // starts a new line and another doesn't.
 const line_breaks = ["\n", "\r\n", "\r", "\u{b}", "\u{c}", "\u{85}", "\u{2028}", "\u{2029}"]
