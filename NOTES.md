@@ -20,9 +20,6 @@ SPEC.md doesn't settle these. Each has the answer that the program gives today.
 - **May an outlet be named `feed`?** Yes, no word is reserved. So if she forgets a feed's name, as
   in `feed -> screen: PET 0.5` right under a machine that has a `rest`, it's read as one more outlet.
   The alternative is to refuse that name.
-- **Does `#` begin a comment in the middle of a word?** Yes. So resin codes such as `PET#1` can't be
-  names: `wants PET#1` is read as `wants PET`, and an outlet named `#1` is a comment. The alternative
-  is to require a space on both sides of it.
 
 ## Rules that must always hold
 1. For each material, what enters the plant equals what leaves it.
@@ -35,6 +32,7 @@ SPEC.md doesn't settle these. Each has the answer that the program gives today.
 5. A printed figure is the exact answer, rounded once. A trace is never shown as nothing, and
    nearly all is never shown as 100%.
 6. A mistake in the file is refused with its line, and never guessed at.
+7. No part of a line is dropped as a comment unless its `#` begins one, by the rule in README.md.
 
 ## Other rules
 - A half is rounded up. A trace is shown as `<0.001`, and nearly all as `>99.999%`. `--decimals` is

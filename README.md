@@ -41,7 +41,10 @@ material's supply ends up there.
 - One outlet of a machine may take the `rest` of every material. Without one, each material's
   fractions have to add up to exactly 1.
 - A `bin` may name the material that it `wants`.
-- A name is one word, and capitals matter. `#` begins a comment.
+- A name is one word, and capitals matter.
+- A line's first `#` begins a comment if it starts the line or follows a space of any kind, and isn't
+  directly followed by a digit from 0 to 9. Otherwise it's a mistake, as in `PET#1`, `PET #1`, `900#`
+  and `rest# note`. A name can't hold a `#`.
 
 ## Refusals
 If a material reaches a loop that it can never leave, there's no report, and each such loop is named:
@@ -84,4 +87,5 @@ program would stop with a panic.
 shares no code with the program (src/model.tests). Its plants have two materials, two feeds, three
 machines and three bins, in any order. Other tests compare the solver with a plant that's simply
 left running, and try plants whose answers are known, with up to 12 materials or 10,000 machines.
-The reader is tested on every kind of line break, and on names that are typed in several ways.
+The reader is tested on every kind of line break, on a `#` at every position of a line, and on names
+that are typed in several ways.

@@ -32,11 +32,18 @@ pub fn read(file: [u8]) -> List<Line> {
   var lines = List<Line>(), number = 0
   for bytes in (file.strip_prefix(byte_order_mark) else file).split('\n') {
     number += 1
-    (before_comment, _) = bytes.cut('#')
+    (before_comment, comment) = bytes.cut('#')
     text = before_comment.utf8()
       else fail Mistake { line: number, message: "this isn't UTF-8 text" }
     if has_inner_break(bytes) {
       fail Mistake { line: number, message: "this holds a line break that isn't LF or CR LF" }
+    }
+
+    if comment is some(after) and not begins_comment(text, after) {
+      fail Mistake {
+        line: number,
+        message: "a name or a number can't hold a #; put a space on each side of a comment's #",
+      }
     }
 
     if unicode.trim(text).is_empty() { continue }
@@ -45,6 +52,13 @@ pub fn read(file: [u8]) -> List<Line> {
   }
 
   lines
+}
+
+// `before` and `after` are the two sides of a line's first #. People also write one for pounds, as
+// in 900#, and in resin codes, as in PET #1.
+fn begins_comment(before: Str, after: [u8]) -> Bool {
+  is_set_apart = before.is_empty() or (before.chars.next_back() is some(last) and last.is_space())
+  is_set_apart and after.first() is not some('0'..='9')
 }
 
 // Editors disagree on whether these characters start a new line, so what follows one could be a
