@@ -190,6 +190,23 @@ test "comments are skipped, whatever follows their first #" with scenarios {
   })
 }
 
+test "a material that's fed with other capitals isn't counted as two" with scenarios {
+  two_feeds = """
+    bin bales wants PET
+    feed kerb -> bales: PET 1
+    feed shops -> residue: pet 1
+    feed depot -> residue: pet 2
+    bin residue
+    """
+  one_feed = "bin metals\nfeed tip -> metals: Étain 1, alu 3, étain 2\n"
+  with_tool(() => {
+    expect run_command("-", input: two_feeds)
+      == refusal(3, "the materials PET and pet differ only in capitals")
+    expect run_command("-", input: one_feed)
+      == refusal(2, "the materials Étain and étain differ only in capitals")
+  })
+}
+
 test "the help shows the format" with scenarios {
   with_tool(() => {
     expect run_command("--help").stdout.contains("bin bales wants PET")
