@@ -1,4 +1,5 @@
 // Joins the lines of a file into a plant, and refuses one whose parts don't fit together.
+import unicode
 import ./figures
 import ./network { Kind, Network }
 import ./ratio { Fraction, Ratio, exact_sum }
@@ -16,6 +17,7 @@ pub type Layout {
     is_network_of(material.network, material.name, @stations, @belts)
   }
   claim has_one_rest_each(@belts)
+  claim differ_beyond_capitals(@materials.map(material => material.name))
 
 pub data Station { name: Text, kind: Kind, line: Int, wanted: Size? = none }
 

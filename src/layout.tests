@@ -52,6 +52,69 @@ test "refuses a name that's unknown, or used twice" {
     == "6: m has an outlet of this name on line 5"
 }
 
+// Each row is one material, written with different capitals. No two rows are the same material.
+const spellings = [
+  ["PET", "pet", "Pet"],
+  ["PTE", "pte", "ptE"],
+  ["ÉTAIN", "étain", "Étain"],
+  ["ETAIN", "etain", "Etain"],
+  ["WEISSGLAS", "weißglas", "WEIẞGLAS"],
+  ["ΧΑΛΚΌΣ", "χαλκός", "Χαλκός"],
+  ["KAĞIT", "kağıt", "Kağıt"],
+  ["PLASTİK", "plastik", "PLASTIK"],
+]
+
+type Row = Int where 0 <= it <= 7
+type Column = Int where 0 <= it <= 2
+data Mention { row: Row, column: Column, starts_feed: Bool }
+type Mentions = List<Mention> where it.size > 0
+
+fn Mention.name(self) -> Text { spellings[@row][@column] }
+
+test "each material has one spelling, or the first line with a second is refused" (
+  mentions: Mentions,
+) {
+  var file = "bin b", line = 1, in_feed = Set<Text>()
+  var firsts = Map<Row, Text>(), clash: Mistake? = none
+  for mention in mentions {
+    name = mention.name()
+    if line == 1 or mention.starts_feed or in_feed.has(name) {
+      line += 1
+      in_feed = Set()
+      file.add("\nfeed f{line} -> b: {name} 1")
+    } else {
+      file.add(", {name} 1")
+    }
+
+    in_feed.add(name)
+    first = firsts.get_or_insert(mention.row, name)
+    if first != name and clash is none {
+      clash = Mistake { line, message: "the materials {first} and {name} differ only in capitals" }
+    }
+  }
+
+  if clash is some(expected) {
+    expect read(file) fails Mistake { line: at, message }
+      and at == expected.line
+      and message == expected.message
+  } else {
+    expect read(file).materials.map(material => material.name) == firsts.values()
+  }
+}
+
+test "capitals tell feeds, machines, bins and outlets apart" {
+  expect complaint("""
+    feed IN -> M: PET 1
+    machine m
+      x -> a: PET 1
+      X -> A: rest
+    machine M
+      x -> m: rest
+    bin A
+    """)
+    == "none"
+}
+
 test "refuses belts that make no sense" {
   expect complaint("machine m") == "4: m has no outlets"
   expect complaint("machine m\nbin c\nx -> a: rest") == "6: the outlet x isn't under a machine"

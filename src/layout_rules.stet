@@ -106,6 +106,13 @@ pub spec fn have_own_names(stations: [Station]) -> Bool {
   }
 }
 
+// No two of the names are the same if capitals are ignored, by Unicode's default rules.
+pub spec fn differ_beyond_capitals(names: [Text]) -> Bool {
+  every n, name in names {
+    every earlier in names[..n] { unicode.name_key(earlier) != unicode.name_key(name) }
+  }
+}
+
 // There's a belt for each line of a feed or an outlet.
 pub spec fn are_drawn(belts: [Belt], lines: [Line], stations: [Station]) -> Bool {
   line = lines.last() else return belts.is_empty()
