@@ -13,10 +13,10 @@ SPEC.md doesn't settle these. Each has the answer that the program gives today.
   or give one outlet the `rest`.
 - **Does every bin have one wanted material?** It has at most one. A bin for residue may have none,
   and then has no purity or recovery.
-- **Should a material that's misspelled in a feed be caught?** It isn't, since the feeds say which
-  materials there are. `PET` in one feed and `pet` or `PTE` in another are two materials, each with
-  its own column and supply, so PET's recovery leaves the second feed out. The alternative is a line
-  that declares the materials, or refusing names that differ only in capitals.
+- **What if two small letters share a capital?** `WEISSGLAS` is the capitals of both `weißglas` and
+  `weissglas`, so those two are refused together as well. The same goes for a ligature such as `ﬁ`
+  beside `fi`, and for `i`, `ı`, `I` and `İ`, which Turkish pairs differently. Such a pair is most
+  likely one material, and if it isn't, she can rename one. Accepting it could give a wrong report.
 - **May an outlet be named `feed`?** Yes, no word is reserved. So if she forgets a feed's name, as
   in `feed -> screen: PET 0.5` right under a machine that has a `rest`, it's read as one more outlet.
   The alternative is to refuse that name.
@@ -33,6 +33,7 @@ SPEC.md doesn't settle these. Each has the answer that the program gives today.
    nearly all is never shown as 100%.
 6. A mistake in the file is refused with its line, and never guessed at.
 7. No part of a line is dropped as a comment unless its `#` begins one, by the rule in README.md.
+8. No report has two materials whose names differ only in capitals.
 
 ## Other rules
 - A half is rounded up. A trace is shown as `<0.001`, and nearly all as `>99.999%`. `--decimals` is
@@ -45,6 +46,8 @@ SPEC.md doesn't settle these. Each has the answer that the program gives today.
   a mistake if the line has text on both sides of it, even in a comment.
 - A comment may be in any encoding. The rest of the file is UTF-8.
 - A layout needs a feed. A material exists only if a feed lists it, even if with an amount of 0.
+- Two materials that differ only in capitals, accented letters included, are refused at the first line
+  by which the feeds have used both, and both are named.
 - A machine has to split every material, even one that never reaches it.
 - Feeds, machines and bins may come in any order, and no two may share a name. Nor may two outlets
   of one machine. A name has no space, comma, colon, `#`, `->` or control character.

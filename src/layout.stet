@@ -55,30 +55,53 @@ pub fn read(file: [u8]) -> Layout {
 
 // The feeds say which materials there are, so that a misspelled one elsewhere is caught.
 fn number_materials(lines: [Line]) -> Numbers {
-  claim is_numbered_in_order(result)
-  claim every name: Text {
-    result.has(name) == any line in lines { feeds(line, name) }
+  claim if succeeds {
+    is_numbered_in_order(result) and differ_beyond_capitals(result.keys())
   }
 
-  var materials = Map<Text, Size>()
+  claim if succeeds {
+    every name: Text {
+      result.has(name) == any line in lines { feeds(line, name) }
+    }
+  }
+
+  var materials = Map<Text, Size>(), spellings = Map<Text, Text>()
   for at, line in lines {
+    invariant every name, _ in materials { spellings.get(ignoring_capitals(name)) == name }
     invariant every name: Text {
       materials.has(name) == any done in lines[..at] { feeds(done, name) }
     }
 
     :feed(_, _, rates) = line.statement else continue
     for name, _ in rates {
+      invariant every other, _ in materials { spellings.get(ignoring_capitals(other)) == other }
       invariant every other: Text {
         materials.has(other)
           == ((any done in lines[..at] { feeds(done, other) })
             or (rates.has(other) and not _rest.has(other)))
       }
 
-      if not materials.has(name) { materials[name] = materials.size }
+      if materials.has(name) { continue }
+      key = ignoring_capitals(name)
+      if spellings.get(key) is some(first) {
+        fail Mistake {
+          line: line.number,
+          message: "the materials {first} and {name} differ only in capitals",
+        }
+      }
+
+      spellings[key] = name
+      materials[name] = materials.size
     }
   }
 
   materials
+}
+
+// Names that differ only in capitals give the same text. Turkish pairs ı with I, and İ with i,
+// which name_key doesn't, so here all four are one letter.
+fn ignoring_capitals(name: Str) -> Text {
+  unicode.name_key(name).replace("ı", "i").replace("i\u{307}", "i")
 }
 
 fn find_material(materials: Numbers, name: Str, line: Int) -> Size {
