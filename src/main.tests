@@ -207,6 +207,64 @@ test "a material that's fed with other capitals isn't counted as two" with scena
   })
 }
 
+test "a feed whose name is forgotten isn't read as an outlet" with scenarios {
+  file = """
+    feed tip -> screen: PET 1
+    machine screen
+      overs -> bales: PET 0.2
+      unders -> residue: rest
+    feed -> screen: PET 0.5
+    bin bales wants PET
+    bin residue
+    """
+  with_tool(() => {
+    expect run_command("-", input: file)
+      == refusal(5, "a feed needs a name, and an outlet can't be named feed")
+  })
+}
+
+test "names that are only like those refused are accepted" with scenarios {
+  file = """
+    feed kerb -> feed: PET 3
+    feed shops -> Bales: PTE 1
+    machine feed
+      Feed -> bales: PET 1/2
+      feed_back -> feed: PET 1/4
+      out -> Bales: rest
+    bin bales wants PET
+    bin Bales wants PET
+    """
+  stdout = """
+    YIELD
+    Bin    Wants  Per hour    Purity  Recovery
+    bales  PET       2.000  100.000%   66.667%
+    Bales  PET       2.000   50.000%   33.333%
+
+    BELTS, per hour
+    From   Outlet     To       PET    PTE  Total
+    kerb   -          feed   3.000      0  3.000
+    shops  -          Bales      0  1.000  1.000
+    feed   Feed       bales  2.000      0  2.000
+    feed   feed_back  feed   1.000      0  1.000
+    feed   out        Bales  1.000      0  1.000
+
+    MACHINE LOADS, per hour, counting every pass
+    Machine    PET  PTE  Total
+    feed     4.000    0  4.000
+
+    BALANCE, per hour
+    Bin          PET    PTE  Total
+    bales      2.000      0  2.000
+    Bales      1.000  1.000  2.000
+    Total out  3.000  1.000  4.000
+    Total in   3.000  1.000  4.000
+
+    """
+  with_tool(() => {
+    expect run_command("-", input: file) == CommandResult { stdout }
+  })
+}
+
 test "the help shows the format" with scenarios {
   with_tool(() => {
     expect run_command("--help").stdout.contains("bin bales wants PET")
