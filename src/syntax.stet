@@ -29,6 +29,12 @@ const byte_order_mark = "\u{feff}"
 
 // Returns the lines that say something, or fails at the first mistake.
 pub fn read(file: [u8]) -> List<Line> {
+  claim if succeeds {
+    every line in result {
+      if line.statement is :outlet(name, _, _) { name != "feed" }
+    }
+  }
+
   var lines = List<Line>(), number = 0
   for bytes in (file.strip_prefix(byte_order_mark) else file).split('\n') {
     number += 1

@@ -189,6 +189,19 @@ test "an invisible character is no name, and doesn't disguise a bad one" {
   expect complaint("bin a-{invisible}>b").starts_with("'a->b' isn't a name")
 }
 
+// Under a machine or not, and whether or not its amounts could be fractions.
+test "a feed with no name is told so, however the word is typed" (
+  hidden: [Invisible; 3],
+  is_spaced: Bool,
+) {
+  word = "{invisibles[hidden[0]]}fe{invisibles[hidden[1]]}ed{invisibles[hidden[2]]}"
+  space = if is_spaced { each(spaces) } else { "" }
+  above = each("machine m", "bin m")
+  list = each("PET 0.5", "PET 900", "rest")
+  expect read("{above}\n{space}{word}{space}->m: {list}") fails Mistake { line: some(2), message }
+    and message.starts_with("a feed needs a name")
+}
+
 test "refuses a bad name" {
   expect complaint("a -> : rest") == "a name is missing"
   name = each("b c", "b,c", "b->c", "b\u{1b}c", "b\u{202e}c")
