@@ -17,9 +17,6 @@ SPEC.md doesn't settle these. Each has the answer that the program gives today.
   `weissglas`, so those two are refused together as well. The same goes for a ligature such as `ﬁ`
   beside `fi`, and for `i`, `ı`, `I` and `İ`, which Turkish pairs differently. Such a pair is most
   likely one material, and if it isn't, she can rename one. Accepting it could give a wrong report.
-- **May an outlet be named `feed`?** Yes, no word is reserved. So if she forgets a feed's name, as
-  in `feed -> screen: PET 0.5` right under a machine that has a `rest`, it's read as one more outlet.
-  The alternative is to refuse that name.
 
 ## Rules that must always hold
 1. For each material, what enters the plant equals what leaves it.
@@ -34,6 +31,7 @@ SPEC.md doesn't settle these. Each has the answer that the program gives today.
 6. A mistake in the file is refused with its line, and never guessed at.
 7. No part of a line is dropped as a comment unless its `#` begins one, by the rule in README.md.
 8. No report has two materials whose names differ only in capitals.
+9. A line that begins with the word `feed` is a feed or a mistake, and never an outlet.
 
 ## Other rules
 - A half is rounded up. A trace is shown as `<0.001`, and nearly all as `>99.999%`. `--decimals` is

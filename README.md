@@ -38,6 +38,7 @@ material's supply ends up there.
 - A `feed` says how much of each material arrives, and where. There may be several.
 - A `machine` is followed by its outlets. Each has a name, leads to a machine or a bin, and lists
   the fraction of each material that it takes. It takes none of a material that it doesn't list.
+- An outlet can't be named `feed`, since that's a feed whose name was forgotten. Anything else can.
 - One outlet of a machine may take the `rest` of every material. Without one, each material's
   fractions have to add up to exactly 1.
 - A `bin` may name the material that it `wants`.
@@ -82,7 +83,7 @@ program would stop with a panic.
 | About | What's proved | Where the proof stops |
 |-|-|-|
 | Numbers | A number, a fraction or a percentage is read as just what its digits say. Adding, subtracting, multiplying and dividing are exact at any size. | Lowest terms are only tested. The `big` library's own claims are assumed. |
-| The layout | An accepted layout has the stations, belts, materials and wanted materials that its lines give. Each material's network has those stations and belts, with the amounts that are listed, or the rest. Each machine's fractions add up to 1. No two of its materials differ only in capitals, by Unicode's default rules. | Splitting the file into lines, and reading each into its names and lists of numbers, is only tested. So are the materials' order, the Turkish capitals of `i` and `ı`, that a valid layout is accepted, and the line and wording of a mistake. |
+| The layout | An accepted layout has the stations, belts, materials and wanted materials that its lines give. Each material's network has those stations and belts, with the amounts that are listed, or the rest. Each machine's fractions add up to 1. No two of its materials differ only in capitals, by Unicode's default rules, and no outlet is named `feed`. | Splitting the file into lines, and reading each into its names and lists of numbers, is only tested. So are the materials' order, the Turkish capitals of `i` and `ı`, that a valid layout is accepted, and the line and wording of a mistake. |
 | The flow | No answer skips the checks above, and each material's flow is checked against its own network. In a flow that passes, what enters the plant equals what leaves it. | That the checks always pass is only tested. So is that a closed loop which nothing reaches is shown as empty. |
 | Traps | Given those checks, a layout is refused as trapping if, and only if, it traps a material, and the refusal lists every such material. A network with a trap has no steady flow, so none is refused that could have settled. | If one material has several traps, that all of them are listed is only tested. So are the message and the exit code. |
 | Yields | The amounts on a belt and into a machine or a bin, and the totals in and out, are those of the checked flow. Purity is a bin's wanted material over all that it holds, and is 100% only if it holds nothing else. Recovery is that material over its supply. Neither is ever above 100%. For a bin that wants a material, purity is missing only if the bin is empty, and recovery only if there's no supply. | Which figure goes in which cell of the report, and which are added up for a Total, is only tested. |

@@ -101,10 +101,20 @@ fn read_belt(head: Str, tail: Str) -> Statement {
   match (unicode.words(head).list(), after_colon) {
     (["feed", name], some(list)) =>
       :feed(read_name(name), read_name(target), read_list(list, :rate))
-    ([name], some(list)) => :outlet(read_name(name), read_name(target), read_share(list))
+    ([name], some(list)) => :outlet(read_outlet_name(name), read_name(target), read_share(list))
     (["feed", ..], _) => fail expected(feed_form)
     else => fail expected(outlet_form)
   }
+}
+
+// A feed whose name was forgotten has the form of an outlet.
+fn read_outlet_name(text: Str) -> Text {
+  name = read_name(text)
+  if name == "feed" {
+    fail Problem { message: "a feed needs a name, and an outlet can't be named feed" }
+  }
+
+  name
 }
 
 fn read_share(list: Str) -> Share {

@@ -22,9 +22,12 @@ test "reads each kind of line" {
   expect statements("bin bales wants PET\nbin Müll") == [:bin("bales", "PET"), :bin("Müll", none)]
 }
 
-test "no word is reserved" {
-  expect statements("feed -> bin: rest 1")
-    == [:outlet("feed", "bin", :listed(amounts([("rest", "1")])))]
+test "no word is reserved, except feed as an outlet's name" {
+  outlet = each("machine", "bin", "rest", "Feed", "feed_back")
+  expect statements("{outlet} -> bin: rest 1")
+    == [:outlet(outlet, "bin", :listed(amounts([("rest", "1")])))]
+  expect statements("feed feed -> feed: feed 1\nmachine feed\nbin feed wants feed")
+    == [:feed("feed", "feed", amounts([("feed", "1")])), :machine("feed"), :bin("feed", "feed")]
   expect statements("bin wants wants machine") == [:bin("wants", "machine")]
 }
 
