@@ -1,18 +1,8 @@
 # Notes
 
 ## Open questions
-SPEC.md doesn't settle these. Each has the answer that the program gives today.
+The owner hasn't settled this. It has the answer that the program gives today.
 
-- **Is a loop with no way out an error if nothing reaches it?** No. The spec rejects a layout where
-  a material *reaches* such a loop. One that lies behind a fraction of 0, or a feed of 0, is
-  accepted, and carries none of that material.
-- **Which machines "trap" a material?** Those that it goes round forever. Machines that only lead to
-  that loop aren't counted among them.
-- **May a machine's fractions add up to nearly 1, as three of 0.333 do?** No. Scaling them would be
-  a guess, and in a slow loop the missing part can outweigh the real way out. She can write `1/3`,
-  or give one outlet the `rest`.
-- **Does every bin have one wanted material?** It has at most one. A bin for residue may have none,
-  and then has no purity or recovery.
 - **What if two small letters share a capital?** `WEISSGLAS` is the capitals of both `weißglas` and
   `weissglas`, so those two are refused together as well. The same goes for a ligature such as `ﬁ`
   beside `fi`, and for `i`, `ı`, `I` and `İ`, which Turkish pairs differently. Such a pair is most
@@ -34,6 +24,11 @@ SPEC.md doesn't settle these. Each has the answer that the program gives today.
 9. A line that begins with the word `feed` is a feed or a mistake, and never an outlet.
 
 ## Other rules
+- A closed loop that nothing reaches, such as one behind a fraction of 0 or a feed of 0, is accepted,
+  and carries none of that material.
+- Only the loop's own machines trap a material, and not those that just lead to it.
+- Fractions add up to exactly 1, and are never scaled, so three of 0.333 are refused.
+- A bin wants at most one material. One that wants none has no purity or recovery.
 - A half is rounded up. A trace is shown as `<0.001`, and nearly all as `>99.999%`. `--decimals` is
   from 0 to 255, and is 3 by default.
 - Totals are added up before they're rounded, so printed figures may not add up in the last place.

@@ -83,7 +83,7 @@ program would stop with a panic.
 | About | What's proved | Where the proof stops |
 |-|-|-|
 | Numbers | A number, a fraction or a percentage is read as just what its digits say. Adding, subtracting, multiplying and dividing are exact at any size. | Lowest terms are only tested. The `big` library's own claims are assumed. |
-| The layout | An accepted layout has the stations, belts, materials and wanted materials that its lines give. Each material's network has those stations and belts, with the amounts that are listed, or the rest. Each machine's fractions add up to 1. No two of its materials differ only in capitals, by Unicode's default rules, and no outlet is named `feed`. | Splitting the file into lines, and reading each into its names and lists of numbers, is only tested. So are the materials' order, the Turkish capitals of `i` and `ı`, that a valid layout is accepted, and the line and wording of a mistake. |
+| The layout | An accepted layout has the stations, belts, materials and wanted materials that its lines give. Each material's network has those stations and belts, with the amounts that are listed, or the rest. Each machine's fractions add up to 1. No two of its materials differ only in capitals, by Unicode's default rules, and no outlet is named `feed`. | Splitting the file into lines, finding their comments, and reading each into its names and lists of numbers, is only tested. So are the materials' order, the Turkish capitals of `i` and `ı`, that a valid layout is accepted, and the line and wording of a mistake. |
 | The flow | No answer skips the checks above, and each material's flow is checked against its own network. In a flow that passes, what enters the plant equals what leaves it. | That the checks always pass is only tested. So is that a closed loop which nothing reaches is shown as empty. |
 | Traps | Given those checks, a layout is refused as trapping if, and only if, it traps a material, and the refusal lists every such material. A network with a trap has no steady flow, so none is refused that could have settled. | If one material has several traps, that all of them are listed is only tested. So are the message and the exit code. |
 | Yields | The amounts on a belt and into a machine or a bin, and the totals in and out, are those of the checked flow. Purity is a bin's wanted material over all that it holds, and is 100% only if it holds nothing else. Recovery is that material over its supply. Neither is ever above 100%. For a bin that wants a material, purity is missing only if the bin is empty, and recovery only if there's no supply. | Which figure goes in which cell of the report, and which are added up for a Total, is only tested. |
@@ -94,4 +94,4 @@ shares no code with the program (src/model.tests). Its plants have two materials
 machines and three bins, in any order. Other tests compare the solver with a plant that's simply
 left running, and try plants whose answers are known, with up to 12 materials or 10,000 machines.
 The reader is tested on every kind of line break, on a `#` at every position of a line, and on names
-that are typed in several ways.
+that are typed in several ways or with other capitals.
