@@ -38,7 +38,8 @@ material's supply ends up there.
 - A `feed` says how much of each material arrives, and where. There may be several.
 - A `machine` is followed by its outlets. Each has a name, leads to a machine or a bin, and lists
   the fraction of each material that it takes. It takes none of a material that it doesn't list.
-- An outlet can't be named `feed`, since that's a feed whose name was forgotten. Anything else can.
+- An outlet can't be named `feed`, since that's a feed whose name was forgotten. A feed, a
+  machine, a bin or a material can.
 - One outlet of a machine may take the `rest` of every material. Without one, each material's
   fractions have to add up to exactly 1.
 - A `bin` may name the material that it `wants`.
