@@ -1,12 +1,7 @@
 # Notes
 
 ## Open questions
-The owner hasn't settled this. It has the answer that the program gives today.
-
-- **What if two small letters share a capital?** `WEISSGLAS` is the capitals of both `weißglas` and
-  `weissglas`, so those two are refused together as well. The same goes for a ligature such as `ﬁ`
-  beside `fi`, and for `i`, `ı`, `I` and `İ`, which Turkish pairs differently. Such a pair is most
-  likely one material, and if it isn't, she can rename one. Accepting it could give a wrong report.
+None.
 
 ## Rules that must always hold
 1. For each material, what enters the plant equals what leaves it.
@@ -14,25 +9,36 @@ The owner hasn't settled this. It has the answer that the program gives today.
    round again, however slowly a loop drains.
 3. A layout is refused as trapping if, and only if, some material reaches a loop that it can never
    leave. The refusal names the material and that loop's machines.
-4. A bin's purity is its wanted material over all that it holds. Its recovery is its wanted material
-   over that material's supply. Neither is ever above 100%.
+4. A bin's purity is the sum of its wanted materials over all that it holds. Its recovery is that sum
+   over their combined supply. Neither is ever above 100%.
 5. A printed figure is the exact answer, rounded once. A trace is never shown as nothing, and
    nearly all is never shown as 100%.
 6. A mistake in the file is refused with its line, and never guessed at.
 7. No part of a line is dropped as a comment unless its `#` begins one, by the rule in README.md.
 8. No report has two materials whose names differ only in capitals.
 9. A line that begins with the word `feed` is a feed or a mistake, and never an outlet.
+10. A limit is `met` if, and only if, its exact figure exists and satisfies it, whatever `--decimals`
+    is. Exit code 0 means that all are met.
+11. Scaled to the highest feed, the line meets every load limit. Scaled to anything above its exact
+    value, it misses one.
+12. Limits and wants never change a flow.
 
 ## Other rules
 - A closed loop that nothing reaches, such as one behind a fraction of 0 or a feed of 0, is accepted,
   and carries none of that material.
 - Only the loop's own machines trap a material, and not those that just lead to it.
 - Fractions add up to exactly 1, and are never scaled, so three of 0.333 are refused.
-- A bin wants at most one material. One that wants none has no purity or recovery.
+- A bin that wants nothing has no purity or recovery in YIELD.
+- The materials after `wants` or `of` are parted by commas, with or without spaces. One that's listed
+  twice is a mistake in either list, and so is a comma at the end.
+- A limit may come before the machine or bin that it names. A line such as `limit -> a: rest` is an
+  outlet named `limit`.
+- A limit on a load of 0 never sets the highest feed, even if it's `at most 0`.
 - A half is rounded up. A trace is shown as `<0.001`, and nearly all as `>99.999%`. `--decimals` is
-  from 0 to 255, and is 3 by default.
+  from 0 to 255, and is 3 by default. The highest feed alone is rounded down, so 0.0009 is a trace.
 - Totals are added up before they're rounded, so printed figures may not add up in the last place.
-- An empty bin has no purity, and a material with no supply has no recovery. Both are shown as `-`.
+- An empty bin has no purity, and materials with no supply between them have no recovery. Both are
+  shown as `-`.
 - A number is written as `12`, `0.25`, `.25`, `12.` or `1/3`, with any number of digits, and with no
   sign or exponent. Only a fraction may end in `%`.
 - A line ends at LF or CR LF. Any other line break (a lone CR, VT, FF, U+0085, U+2028 or U+2029) is
@@ -40,7 +46,8 @@ The owner hasn't settled this. It has the answer that the program gives today.
 - A comment may be in any encoding. The rest of the file is UTF-8.
 - A layout needs a feed. A material exists only if a feed lists it, even if with an amount of 0.
 - Two materials that differ only in capitals, accented letters included, are refused at the first line
-  by which the feeds have used both, and both are named.
+  by which the feeds have used both, and both are named. So are two that share their capitals:
+  `weißglas` and `weissglas`, `ﬁ` and `fi`, or any two of `i`, `ı`, `I` and `İ`.
 - A machine has to split every material, even one that never reaches it.
 - Feeds, machines and bins may come in any order, and no two may share a name. Nor may two outlets
   of one machine. A name has no space, comma, colon, `#`, `->` or control character.
