@@ -19,8 +19,8 @@ material follow.
     cullet   glass     2.836  97.330%   92.000%
     residue  -         0.869        -         -
 
-**Purity** is how much of the bin is the material that it wants. **Recovery** is how much of that
-material's supply ends up there.
+**Purity** is how much of the bin is the materials that it wants. **Recovery** is how much of their
+combined supply ends up there.
 
 ## The layout file
 
@@ -42,7 +42,7 @@ material's supply ends up there.
   machine, a bin or a material can.
 - One outlet of a machine may take the `rest` of every material. Without one, each material's
   fractions have to add up to exactly 1.
-- A `bin` may name the material that it `wants`.
+- A `bin` may list the materials that it `wants`, as in `bin paper wants news, mixed, OCC`.
 - A name is one word. Capitals tell feeds, machines, bins and outlets apart, but two materials that
   differ only in capitals, such as `PET` and `pet`, are a mistake.
 - A line's first `#` begins a comment if it starts the line or follows a space of any kind, and isn't

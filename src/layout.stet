@@ -19,7 +19,7 @@ pub type Layout {
   claim has_one_rest_each(@belts)
   claim differ_beyond_capitals(@materials.map(material => material.name))
 
-pub data Station { name: Text, kind: Kind, line: Int, wanted: Size? = none }
+pub data Station { name: Text, kind: Kind, line: Int, wanted: Set<Size> = Set() }
 
 // A feed's belt has no outlet, and its share lists what arrives.
 pub data Belt { from: Size, outlet: Text?, to: Size, share: Share, line: Int }
@@ -108,6 +108,15 @@ fn find_material(materials: Numbers, name: Str, line: Int) -> Size {
   materials.get(name) else fail Mistake { line, message: "no feed has a material named {name}" }
 }
 
+fn find_materials(materials: Numbers, names: Set<Text>, line: Int) -> Set<Size> {
+  proved require is_numbered_in_order(materials)
+  claim if succeeds { stand_for(result, names, materials.keys()) }
+
+  var numbers = Set<Size>()
+  for name in names { numbers.add(find_material(materials, name, line)) }
+  numbers
+}
+
 fn read_stations(lines: [Line], materials: Numbers) -> List<Station> {
   proved require is_numbered_in_order(materials)
   claim if succeeds {
@@ -121,12 +130,11 @@ fn read_stations(lines: [Line], materials: Numbers) -> List<Station> {
     station = match statement {
       :feed(name, _, _) => Station { name, kind: :feed, line }
       :machine(name) => Station { name, kind: :machine, line }
-      :bin(name, none) => Station { name, kind: :bin, line }
-      :bin(name, some(wanted)) => Station {
+      :bin(name, wanted) => Station {
         name,
         kind: :bin,
         line,
-        wanted: find_material(materials, wanted, line),
+        wanted: find_materials(materials, wanted, line),
       }
       :outlet(_, _, _) => continue
     }

@@ -19,7 +19,7 @@ test "gives each material its own network" {
     bin b
     """)
   expect layout.stations.map(station => station.name) == ["in", "m", "a", "b"]
-  expect layout.stations.map(station => station.wanted) == [none, none, some(1), none]
+  expect layout.stations.map(station => station.wanted.keys()) == [[], [], [1], []]
   expect layout.belts.map(belt => belt.outlet else "") == ["", "again", "out", "fines"]
   expect layout.materials == [
     Material {
@@ -47,6 +47,7 @@ test "refuses a name that's unknown, or used twice" {
   expect complaint("") == "1: no machine or bin is named m"
   expect complaint("machine m\nx -> a: pet 1") == "5: no feed has a material named pet"
   expect complaint("bin m wants pet") == "4: no feed has a material named pet"
+  expect complaint("bin m wants glass, PP") == "4: no feed has a material named PP"
   expect complaint("machine a") == "4: the name a is already used on line 2"
   expect complaint("machine m\nx -> a: PET 1\nx -> b: rest")
     == "6: m has an outlet of this name on line 5"

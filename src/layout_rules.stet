@@ -92,12 +92,16 @@ pub spec fn declares(line: Line, station: Station, materials: [Text]) -> Bool {
   station.line == line.number and match line.statement {
     :feed(name, _, _) => station.kind == :feed and station.name == name
     :machine(name) => station.kind == :machine and station.name == name
-    :bin(name, wanted) => station.kind == :bin and station.name == name and match station.wanted {
-      some(m) => m < materials.size and wanted == materials[m]
-      none => wanted is none
-    }
+    :bin(name, wanted) =>
+      station.kind == :bin and station.name == name and stand_for(station.wanted, wanted, materials)
     :outlet(_, _, _) => false
   }
+}
+
+// These are the numbers of the named materials, in the order that they were written.
+pub spec fn stand_for(numbers: Set<Size>, names: Set<Text>, materials: [Text]) -> Bool {
+  numbers.size == names.size
+    and every i, number in numbers.keys() { materials.get(number) == names.keys()[i] }
 }
 
 pub spec fn have_own_names(stations: [Station]) -> Bool {

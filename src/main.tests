@@ -265,6 +265,44 @@ test "names that are only like those refused are accepted" with scenarios {
   })
 }
 
+test "a bin that wants several materials counts them together" with scenarios {
+  file = """
+    feed tip -> screen: news 6, OCC 2, film 2
+    machine screen
+      flats -> paper: news 90%, OCC 50%, film 5%
+      rounds -> residue: rest
+    bin paper wants OCC, news
+    bin residue
+    """
+  stdout = """
+    YIELD
+    Bin      Wants     Per hour   Purity  Recovery
+    paper    OCC,news     6.500  98.462%   80.000%
+    residue  -            3.500        -         -
+
+    BELTS, per hour
+    From    Outlet  To        news    OCC   film   Total
+    tip     -       screen   6.000  2.000  2.000  10.000
+    screen  flats   paper    5.400  1.000  0.100   6.500
+    screen  rounds  residue  0.600  1.000  1.900   3.500
+
+    MACHINE LOADS, per hour, counting every pass
+    Machine   news    OCC   film   Total
+    screen   6.000  2.000  2.000  10.000
+
+    BALANCE, per hour
+    Bin         news    OCC   film   Total
+    paper      5.400  1.000  0.100   6.500
+    residue    0.600  1.000  1.900   3.500
+    Total out  6.000  2.000  2.000  10.000
+    Total in   6.000  2.000  2.000  10.000
+
+    """
+  with_tool(() => {
+    expect run_command("-", input: file) == CommandResult { stdout }
+  })
+}
+
 test "the help shows the format" with scenarios {
   with_tool(() => {
     expect run_command("--help").stdout.contains("bin bales wants PET")

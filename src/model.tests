@@ -6,7 +6,6 @@ import random
 const names: List<Text> = ["bales", "cullet", "waste", "screen", "eddy", "optic", "kerb", "trade"]
 const materials: List<Text> = ["PET", "glass"]
 
-pub type Material = Int where 0 <= it <= 1
 pub type Target = Int where 0 <= it <= 5
 pub type Decimals = Int where 0 <= it <= 6
 
@@ -16,11 +15,21 @@ const rates = [2500, 40_000, 1000, 333, 1, 0]
 const fractions = [500, 333, 999, 1, 1000, 0]
 pub type Pick = Int where 0 <= it <= 5
 
+// These are all the ways to list some of the materials.
+const listings: List<List<Int>> = [[0], [1], [0, 1], [1, 0]]
+pub type Listing = Int where 0 <= it <= 3
+
+fn listed(listing: Listing, comma: Str) -> Text {
+  listings[listing].map(m => materials[m]).join(comma)
+}
+
+fn total_of(listing: Listing, amounts: [i128; 2]) -> i128 { listings[listing].sum(m => amounts[m]) }
+
 pub data Feed { to: Target, rates: [Pick; 2] }
 pub data Machine { to: Target, fractions: [Pick; 2], rest_to: Target, is_rest_first: Bool }
 
 // `seed` shuffles the stations in the file.
-pub data Plant { wants: [Material?; 3], machines: [Machine; 3], feeds: [Feed; 2], seed: u16 }
+pub data Plant { wants: [Listing?; 3], machines: [Machine; 3], feeds: [Feed; 2], seed: u16 }
 
 data Belt { from: Int, outlet: Text, to: Int, thousandths: [Int; 2] }
 
@@ -60,7 +69,7 @@ pub fn Plant.file(self) -> Text {
   var file = ""
   for station in @stations() {
     if is_bin(station) {
-      wants = @wants[station].map(m => " wants {materials[m]}") else ""
+      wants = @wants[station].map(wanted => " wants {listed(wanted, ", ")}") else ""
       file.add("bin {names[station]}{wants}\n")
     } else if is_machine(station) {
       file.add("machine {names[station]}\n")
@@ -193,9 +202,10 @@ pub fn Plant.report(self, decimals: Int) -> List<Text> {
     held = flows.carried(belt => belt.to == bin)
     whole = held[0] + held[1]
     total = amount(whole, flows.scale, decimals)
-    if @wants[bin] is some(m) {
-      shares = "{percent(held[m], whole, decimals)} {percent(held[m], supply[m], decimals)}"
-      lines.push("{names[bin]} {materials[m]} {total} {shares}")
+    if @wants[bin] is some(wanted) {
+      purity = percent(total_of(wanted, held), whole, decimals)
+      recovery = percent(total_of(wanted, held), total_of(wanted, supply), decimals)
+      lines.push("{names[bin]} {listed(wanted, ",")} {total} {purity} {recovery}")
     } else {
       lines.push("{names[bin]} - {total} - -")
     }

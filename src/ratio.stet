@@ -49,6 +49,15 @@ pub spec fn exact_sum(terms: [Fraction]) -> Fraction {
   exact_sum(terms[..terms.size - 1]).plus(last)
 }
 
+// The sum of just the terms at these positions.
+pub spec fn sum_at(terms: [Fraction], positions: [Size]) -> Fraction {
+  exact_sum(terms_at(terms, positions))
+}
+
+pub spec fn terms_at(terms: [Fraction], positions: [Size]) -> [Fraction] {
+  positions.map(at => terms.get(at) else Fraction { top: 0, bottom: 1 })
+}
+
 pub fn Ratio.whole(number: u64) -> Ratio {
   claim result.numerator.value() == number, result.denominator.value() == 1
 

@@ -25,13 +25,13 @@ fn yield_table(layout: Layout, tallies: [Tally], decimals: u8) -> Text {
   var rows: List<Row> = [["Bin", "Wants", "Per hour", "Purity", "Recovery"]]
   for bin, station in layout.stations {
     if station.kind != :bin { continue }
-    total = figures.amount(ratio.sum(tallies.map(tally => tally.entering(bin))), decimals)
-    if station.wanted is some(wanted) {
-      purity = percent(yields.purity(tallies, bin, wanted), decimals)
-      recovery = percent(tallies[wanted].recovery(bin), decimals)
-      rows.push([station.name, layout.materials[wanted].name, total, purity, recovery])
-    } else {
+    total = figures.amount(yields.all_entering(tallies, bin), decimals)
+    if station.wanted.is_empty() {
       rows.push([station.name, no_figure, total, no_figure, no_figure])
+    } else {
+      purity = percent(yields.content(tallies, bin, station.wanted), decimals)
+      recovery = percent(yields.recovery(tallies, bin, station.wanted), decimals)
+      rows.push([station.name, material_list(layout, station.wanted), total, purity, recovery])
     }
   }
 
@@ -86,6 +86,10 @@ fn material_heading(take labels: Row, layout: Layout) -> Row {
 fn material_row(take labels: Row, amounts: [Ratio], decimals: u8) -> Row {
   total = figures.amount(ratio.sum(amounts), decimals)
   labels + amounts.map(amount => figures.amount(amount, decimals)) + [total]
+}
+
+fn material_list(layout: Layout, materials: Set<Size>) -> Text {
+  materials.map(m => layout.materials[m].name).join(",")
 }
 
 fn percent(share: Ratio?, decimals: u8) -> Text {

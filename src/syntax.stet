@@ -12,7 +12,7 @@ pub type Statement =
   | feed(name: Text, target: Text, rates: Map<Text, Ratio>)
   | machine(name: Text)
   | outlet(name: Text, target: Text, share: Share)
-  | bin(name: Text, wanted: Text?)
+  | bin(name: Text, wanted: Set<Text>)
 
 // `rest` is whatever the machine's other outlets don't take, of every material.
 pub type Share = listed(Map<Text, Ratio>) | rest
@@ -79,12 +79,13 @@ fn read_statement(text: Str) -> Statement {
   (head, after_arrow) = text.cut_text("->")
   if after_arrow is some(tail) { return read_belt(head, tail) }
 
-  match unicode.words(head).list() {
+  words = unicode.words(head)
+  match words {
     ["machine", name] => :machine(read_name(name))
-    ["bin", name] => :bin(read_name(name), none)
-    ["bin", name, "wants", material] => :bin(read_name(name), read_name(material))
+    ["bin", name] => :bin(read_name(name), Set())
+    ["bin", name, "wants", _, ..] => :bin(read_name(name), read_materials(words[3..]))
     ["machine", ..] => fail expected("machine NAME")
-    ["bin", ..] => fail Problem { message: "expected 'bin NAME' or 'bin NAME wants MATERIAL'" }
+    ["bin", ..] => fail Problem { message: "expected 'bin NAME' or 'bin NAME wants MATERIAL, ...'" }
     ["feed", ..] => fail expected(feed_form)
     else => fail Problem { message: "expected a feed, a machine, a bin or '{outlet_form}'" }
   }
@@ -129,13 +130,27 @@ fn read_list(list: Str, quantity: Quantity) -> Map<Text, Ratio> {
     }
 
     material = read_name(word)
-    if by_material.has(material) { fail Problem { message: "{material} is listed twice" } }
+    if by_material.has(material) { fail listed_twice(material) }
     by_material[material] = read_number(number, quantity)
       else fail Problem { message: "'{number}' isn't {quantity.description}" }
   }
 
   by_material
 }
+
+// Reads a list such as "news, mixed,OCC" from its words.
+fn read_materials(words: [Str]) -> Set<Text> {
+  var materials = Set<Text>()
+  list = words.join(" ")
+  for item in list.split(',') {
+    material = read_name(item)
+    if not materials.add(material) { fail listed_twice(material) }
+  }
+
+  materials
+}
+
+fn listed_twice(material: Str) -> Problem { Problem { message: "{material} is listed twice" } }
 
 // The number that a text stands for. Only a fraction may end in %, and none is more than 1.
 spec fn written_number(text: Str, quantity: Quantity) -> Fraction? {

@@ -6,6 +6,8 @@ fn amounts(pairs: [(Str, Str)]) -> Map<Text, Ratio> {
   Map.of(pairs, ((material, text)) => ("{material}", number(text)))
 }
 
+fn names(list: [Text]) -> Set<Text> { Set.of(list) }
+
 fn complaint(line: Str) -> Text {
   _ = read(line) catch mistake { return mistake.message }
   "none"
@@ -19,16 +21,20 @@ test "reads each kind of line" {
     :outlet("overs", "bales", :listed(amounts([("PET", "1/8"), ("glass", "1/3"), ("film", "1")]))),
   ]
   expect statements("unders -> residue: rest") == [:outlet("unders", "residue", :rest)]
-  expect statements("bin bales wants PET\nbin Müll") == [:bin("bales", "PET"), :bin("Müll", none)]
+  expect statements("bin bales wants PET\nbin Müll")
+    == [:bin("bales", names(["PET"])), :bin("Müll", Set())]
 }
 
 test "no word is reserved, except feed as an outlet's name" {
   outlet = each("machine", "bin", "rest", "Feed", "feed_back")
   expect statements("{outlet} -> bin: rest 1")
     == [:outlet(outlet, "bin", :listed(amounts([("rest", "1")])))]
-  expect statements("feed feed -> feed: feed 1\nmachine feed\nbin feed wants feed")
-    == [:feed("feed", "feed", amounts([("feed", "1")])), :machine("feed"), :bin("feed", "feed")]
-  expect statements("bin wants wants machine") == [:bin("wants", "machine")]
+  expect statements("feed feed -> feed: feed 1\nmachine feed\nbin feed wants feed") == [
+    :feed("feed", "feed", amounts([("feed", "1")])),
+    :machine("feed"),
+    :bin("feed", names(["feed"])),
+  ]
+  expect statements("bin wants wants machine") == [:bin("wants", names(["machine"]))]
 }
 
 test "skips comments, blank lines and what Windows adds, and counts every line" {
@@ -123,7 +129,7 @@ test "every statement that she can see is read, or the file is refused" (seen: L
 
 test "says what form a line should have" {
   expect complaint("machine big screen") == "expected 'machine NAME'"
-  expect complaint("bin a wants") == "expected 'bin NAME' or 'bin NAME wants MATERIAL'"
+  expect complaint("bin a wants") == "expected 'bin NAME' or 'bin NAME wants MATERIAL, ...'"
   expect complaint(each("feed a", "feed a -> b")) == "expected '{feed_form}'"
   expect complaint(each("a -> b", "-> b: rest", "a b -> c: rest")) == "expected '{outlet_form}'"
   expect complaint("screen a") == "expected a feed, a machine, a bin or '{outlet_form}'"
@@ -180,10 +186,11 @@ test "a name is what she sees, wherever it stands and however it's typed" (typin
     :feed(name, name, amounts([(name, "1")])),
     :machine(name),
     :outlet(name, name, :listed(amounts([(name, "1")]))),
-    :bin(name, none),
-    :bin(name, name),
+    :bin(name, Set()),
+    :bin(name, names([name])),
   ]
   expect complaint("feed a -> b: {name} 1, {text} 2") == "{name} is listed twice"
+  expect complaint("bin a wants {name}, {text}") == "{name} is listed twice"
 }
 
 test "an invisible character is no name, and doesn't disguise a bad one" {
@@ -223,4 +230,16 @@ test "refuses a bad list, such as one with a decimal comma" {
   list = each("", "PET", "PET 2,5", "PET 2,", "PET 2 glass 3")
   expect complaint("feed a -> b: {list}").starts_with("expected a material and an amount per hour")
   expect complaint("feed a -> b: PET 1, PET 2") == "PET is listed twice"
+}
+
+test "a bin wants its materials in the order written, however they're spaced" {
+  comma = each(",", ", ", " ,", "\t,\u{a0}")
+  expect statements("bin paper wants news{comma}wants{comma}OCC") is [:bin("paper", wanted)]
+    and wanted.keys() == ["news", "wants", "OCC"]
+}
+
+test "refuses a bad list of wanted materials" {
+  expect complaint("bin a wants {each("PET,", ",PET", "PET,,PP", ",")}") == "a name is missing"
+  expect complaint("bin a wants PET PP").starts_with("'PET PP' isn't a name")
+  expect complaint("bin a wants PET, PP, PET") == "PET is listed twice"
 }

@@ -1,7 +1,7 @@
 // What a steady flow comes to: the amounts per hour, and each bin's purity and recovery.
 import big { Nat }
 import ./network { Belt, Flows, Load, Network, carried, steady_flow_is_conserved }
-import ./ratio { Fraction, Ratio, exact_sum }
+import ./ratio { Fraction, Ratio, exact_sum, sum_at }
 
 // One material's steady flow, added up. The report can't be given a flow that isn't steady.
 pub type Tally {
@@ -70,6 +70,11 @@ pub fn Tally.entering(self, station: Size) -> Ratio {
   @per_hour(@loads[station].inflow)
 }
 
+// What the feeds bring per hour.
+pub spec fn Tally.supplied(self) -> Fraction {
+  Fraction { top: @network.fed(@flows), bottom: @flows.scale.value() }
+}
+
 pub fn Tally.fed(self) -> Ratio {
   claim result.equals(@network.fed(@flows), @flows.scale.value())
 
@@ -85,40 +90,63 @@ pub fn Tally.binned(self) -> Ratio {
   @per_hour(total(@network.belts, @flows.parts, belt => @network.stations.get(belt.to) == :bin))
 }
 
-// How much of the material's supply ends up in this bin. It's none if there's no supply.
-pub fn Tally.recovery(self, bin: Size) -> Ratio? {
-  require @network.stations.get(bin) == :bin
-  claim (result is none) == (@network.fed(@flows) == 0)
-  claim if result is some(share) {
-    share.equals(@network.inflow(@flows, bin), @network.fed(@flows))
-  }
-
-  // However often the material goes round, no bin recovers more than was supplied.
-  claim if result is some(share) { share.numerator.value() <= share.denominator.value() }
-
-  proof steady_flow_is_conserved(@network, @flows)
-  prove @network.inflow(@flows, bin) <= @network.binned(@flows)
-  Ratio.of(@loads[bin].inflow, @supply)
+// What the belts into a station bring of these materials per hour.
+pub spec fn inflow_of(tallies: [Tally], station: Int, materials: Set<Size>) -> Fraction {
+  sum_at(tallies.map(tally => tally.inflow(station)), materials.keys())
 }
 
-// How much of all that's in this bin is the wanted material. It's none if the bin is empty.
-pub fn purity(tallies: [Tally], bin: Size, wanted: Size) -> Ratio? {
-  require wanted < tallies.size
+// What they bring of all the materials.
+pub spec fn whole_inflow(tallies: [Tally], station: Int) -> Fraction {
+  exact_sum(tallies.map(tally => tally.inflow(station)))
+}
+
+// What the feeds bring of these materials per hour.
+pub spec fn supply_of(tallies: [Tally], materials: Set<Size>) -> Fraction {
+  sum_at(tallies.map(tally => tally.supplied()), materials.keys())
+}
+
+pub fn entering(tallies: [Tally], station: Size, materials: Set<Size>) -> Ratio {
+  claim result.is_exactly(inflow_of(tallies, station, materials))
+
+  ratio.sum(materials.map(m => tallies[m].entering(station)))
+}
+
+pub fn all_entering(tallies: [Tally], station: Size) -> Ratio {
+  claim result.is_exactly(whole_inflow(tallies, station))
+
+  ratio.sum(tallies.map(tally => tally.entering(station)))
+}
+
+// How much of all that's in this bin is these materials. For those that the bin wants, that's its
+// purity. It's none if the bin is empty.
+pub fn content(tallies: [Tally], bin: Size, materials: Set<Size>) -> Ratio? {
   spec inflows = tallies.map(tally => tally.inflow(bin))
   claim (result is none) == every inflow in inflows { inflow.top == 0 }
-  claim if result is some(share) { share.is_exactly(inflows[wanted].over(exact_sum(inflows))) }
+  claim if result is some(share) {
+    share.is_exactly(inflow_of(tallies, bin, materials).over(whole_inflow(tallies, bin)))
+  }
 
   // No bin is more than pure, and one with any trace of another material is less.
   claim if result is some(share) { share.numerator.value() <= share.denominator.value() }
   claim if result is some(share) {
     (share.numerator.value() == share.denominator.value())
-      == every material, inflow in inflows { material == wanted or inflow.top == 0 }
+      == every material, inflow in inflows { materials.has(material) or inflow.top == 0 }
   }
 
-  contents = tallies.map(tally => tally.entering(bin))
-  total = ratio.sum(contents)
-  proof ratio.sums_agree(contents, inflows, total)
-  proof ratio.quotients_agree(contents[wanted], total, inflows[wanted], exact_sum(inflows))
-  proof ratio.sum_covers_term(inflows, wanted)
-  contents[wanted].checked_div(total)
+  entering(tallies, bin, materials).checked_div(all_entering(tallies, bin))
+}
+
+// How much of these materials' combined supply ends up in this bin. It's none if there's no supply.
+pub fn recovery(tallies: [Tally], bin: Size, materials: Set<Size>) -> Ratio? {
+  require materials.all(m => tallies[m].network.stations.get(bin) == :bin)
+  claim (result is none) == (supply_of(tallies, materials).top == 0)
+  claim if result is some(share) {
+    share.is_exactly(inflow_of(tallies, bin, materials).over(supply_of(tallies, materials)))
+  }
+
+  // However often the materials go round, no bin recovers more than was supplied.
+  claim if result is some(share) { share.numerator.value() <= share.denominator.value() }
+
+  supply = ratio.sum(materials.map(m => tallies[m].fed()))
+  entering(tallies, bin, materials).checked_div(supply)
 }
