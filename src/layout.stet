@@ -3,7 +3,7 @@ import unicode
 import ./figures
 import ./network { Kind, Network }
 import ./ratio { Fraction, Ratio, exact_sum }
-import ./syntax { Line, Mistake, Share }
+import ./syntax { Direction, Line, Measure, Mistake, Share }
 
 part layout_rules
 
@@ -12,6 +12,7 @@ pub type Layout {
   pub readonly stations: List<Station>,
   pub readonly belts: List<Belt>,
   pub readonly materials: List<Material>,
+  pub readonly limits: List<Limit>,
 }
   claim every material in @materials {
     is_network_of(material.network, material.name, @stations, @belts)
@@ -25,6 +26,15 @@ pub data Station { name: Text, kind: Kind, line: Int, wanted: Set<Size> = Set() 
 pub data Belt { from: Size, outlet: Text?, to: Size, share: Share, line: Int }
 
 pub data Material { name: Text, network: Network }
+
+// If it lists no materials, a bin's limit is on those that it wants, and a machine's on all.
+pub data Limit {
+  station: Size,
+  measure: Measure,
+  materials: Set<Size>,
+  direction: Direction,
+  bound: Ratio,
+}
 
 // The number of each station, or of each material, by its name.
 type Numbers = Map<Text, Size>
@@ -43,13 +53,15 @@ pub fn read(file: [u8]) -> Layout {
   }
 
   stations = read_stations(lines, materials)
-  belts = read_belts(lines, stations, materials)
+  numbers = number_stations(stations)
+  belts = read_belts(lines, stations, numbers, materials)
   outlets = belts_by_station(stations, belts)
   Layout {
     stations,
     belts,
     materials: materials.keys()
       .map(name => Material { name, network: network_of(name, stations, belts, outlets) }),
+    limits: read_limits(lines, stations, numbers, materials),
   }
 }
 
@@ -136,7 +148,7 @@ fn read_stations(lines: [Line], materials: Numbers) -> List<Station> {
         line,
         wanted: find_materials(materials, wanted, line),
       }
-      :outlet(_, _, _) => continue
+      :outlet(_, _, _) | :limit(_) => continue
     }
 
     if first_lines.get(station.name) is some(first) {
@@ -150,20 +162,31 @@ fn read_stations(lines: [Line], materials: Numbers) -> List<Station> {
   stations
 }
 
-fn read_belts(lines: [Line], stations: [Station], materials: Numbers) -> List<Belt> {
+fn number_stations(stations: [Station]) -> Numbers {
+  claim is_index_of(result, stations)
+
+  var numbers = Map<Text, Size>()
+  for number, station in stations {
+    invariant is_index_of(numbers, stations)
+
+    numbers[station.name] = number
+  }
+
+  numbers
+}
+
+fn read_belts(
+  lines: [Line],
+  stations: [Station],
+  numbers: Numbers,
+  materials: Numbers,
+) -> List<Belt> {
+  proved require is_index_of(numbers, stations)
   claim if succeeds { are_drawn(result, lines, stations) }
   claim if succeeds {
     every belt in result {
       if belt.outlet is not none { lists_only(belt, materials.keys()) }
     }
-  }
-
-  var numbers = Map<Text, Size>()
-  for number, station in stations {
-    // Looking up a name gives the station that has it.
-    invariant every name, known in numbers { is_named(stations, known, name) }
-
-    numbers[station.name] = number
   }
 
   var belts = List<Belt>(), latest: Size? = none
@@ -197,20 +220,65 @@ fn read_belts(lines: [Line], stations: [Station], materials: Numbers) -> List<Be
 
         belts.push(Belt { from, outlet: name, to, share, line })
       }
+      :limit(_) => {}  // A limit may stand among a machine's outlets.
     }
   }
 
   belts
 }
 
+fn find_station(numbers: Numbers, name: Str, line: Int) -> Size {
+  numbers.get(name) else fail Mistake { line, message: "no machine or bin is named {name}" }
+}
+
 fn find_target(stations: [Station], numbers: Numbers, name: Str, line: Int) -> Size {
-  target = numbers.get(name)
-    else fail Mistake { line, message: "no machine or bin is named {name}" }
+  target = find_station(numbers, name, line)
   if stations[target].kind == :feed {
     fail Mistake { line, message: "{name} is a feed, and a belt has to lead to a machine or a bin" }
   }
 
   target
+}
+
+fn read_limits(
+  lines: [Line],
+  stations: [Station],
+  numbers: Numbers,
+  materials: Numbers,
+) -> List<Limit> {
+  proved require is_index_of(numbers, stations), is_numbered_in_order(materials)
+  claim if succeeds { are_stated(result, lines, stations, materials.keys()) }
+
+  var limits = List<Limit>()
+  for at, Line { number: line, statement } in lines {
+    invariant are_stated(limits, lines[..at], stations, materials.keys())
+
+    :limit(written) = statement else continue
+    station = find_station(numbers, written.name, line)
+    if misfit(written, stations[station]) is some(message) { fail Mistake { line, message } }
+    limits.push(Limit {
+      station,
+      measure: written.measure,
+      materials: find_materials(materials, written.materials, line),
+      direction: written.direction,
+      bound: written.bound,
+    })
+  }
+
+  limits
+}
+
+// Says why the station has no such measure, or returns none if it has.
+fn misfit(limit: syntax.Limit, station: Station) -> Text? {
+  match station.kind {
+    :feed => "{station.name} is a feed, and a limit has to be on a machine or a bin"
+    :machine if limit.measure != :load =>
+      "{station.name} is a machine, which has no {limit.measure.name}"
+    :bin if limit.measure == :load => "{station.name} is a bin, which has no load"
+    :bin if limit.materials.is_empty() and station.wanted.is_empty() =>
+      "{station.name} wants nothing, so it has no {limit.measure.name}"
+    :machine | :bin => none
+  }
 }
 
 fn belts_by_station(stations: [Station], belts: [Belt]) -> List<List<Belt>> {

@@ -130,3 +130,30 @@ test "refuses belts that make no sense" {
 test "refuses a layout with no feed" {
   expect read(each("", "bin a")) fails Mistake { line: none, message: "the layout has no feed" }
 }
+
+test "a limit can stand on any line, and changes no network" {
+  lines = "{start}machine m\nx -> a: PET 1/3\ny -> b: rest".lines().map(line => "{line}")
+  at = each(0..=lines.size)
+  layout = read((lines[..at] + ["limit m: load of glass, PET at most 9"] + lines[at..]).join("\n"))
+  expect layout.materials == read(lines.join("\n")).materials
+  expect layout.limits is [limit] and limit.station == 3 and limit.materials.keys() == [1, 0]
+}
+
+test "refuses a limit on what the layout doesn't have" {
+  (limit, message) = each(
+    ("M: load", "no machine or bin is named M"),
+    ("x: load", "no machine or bin is named x"),
+    ("m: load of PET, pet", "no feed has a material named pet"),
+    ("b: content of PP", "no feed has a material named PP"),
+    ("in: load", "in is a feed, and a limit has to be on a machine or a bin"),
+    ("in: content of PET", "in is a feed, and a limit has to be on a machine or a bin"),
+    ("m: purity", "m is a machine, which has no purity"),
+    ("m: content of PET", "m is a machine, which has no content"),
+    ("m: recovery of PET", "m is a machine, which has no recovery"),
+    ("a: load", "a is a bin, which has no load"),
+    ("a: load of PET", "a is a bin, which has no load"),
+    ("b: purity", "b wants nothing, so it has no purity"),
+    ("b: recovery", "b wants nothing, so it has no recovery"),
+  )
+  expect complaint("machine m\nlimit {limit} at most 1\nx -> a: rest") == "5: {message}"
+}

@@ -65,6 +65,7 @@ pub spec fn Layout.is_described_by(self, lines: [Line]) -> Bool {
   are_declared(@stations, lines, names)
     and have_own_names(@stations)
     and are_drawn(@belts, lines, @stations)
+    and are_stated(@limits, lines, @stations, names)
     and (every name: Text {
       names.has(name) == any line in lines { feeds(line, name) }
     })
@@ -82,7 +83,10 @@ pub spec fn feeds(line: Line, material: Str) -> Bool {
 pub spec fn are_declared(stations: [Station], lines: [Line], materials: [Text]) -> Bool {
   line = lines.last() else return stations.is_empty()
   above = lines[..lines.size - 1]
-  if line.statement is :outlet(_, _, _) { return are_declared(stations, above, materials) }
+  if line.statement is :outlet(_, _, _) | :limit(_) {
+    return are_declared(stations, above, materials)
+  }
+
   stations.last() is some(station)
     and declares(line, station, materials)
     and are_declared(stations[..stations.size - 1], above, materials)
@@ -94,7 +98,7 @@ pub spec fn declares(line: Line, station: Station, materials: [Text]) -> Bool {
     :machine(name) => station.kind == :machine and station.name == name
     :bin(name, wanted) =>
       station.kind == :bin and station.name == name and stand_for(station.wanted, wanted, materials)
-    :outlet(_, _, _) => false
+    :outlet(_, _, _) | :limit(_) => false
   }
 }
 
@@ -121,7 +125,10 @@ pub spec fn differ_beyond_capitals(names: [Text]) -> Bool {
 pub spec fn are_drawn(belts: [Belt], lines: [Line], stations: [Station]) -> Bool {
   line = lines.last() else return belts.is_empty()
   above = lines[..lines.size - 1]
-  if line.statement is :machine(_) | :bin(_, _) { return are_drawn(belts, above, stations) }
+  if line.statement is :machine(_) | :bin(_, _) | :limit(_) {
+    return are_drawn(belts, above, stations)
+  }
+
   belts.last() is some(belt)
     and draws(line, open_machine(above), belt, stations)
     and are_drawn(belts[..belts.size - 1], above, stations)
@@ -139,7 +146,7 @@ pub spec fn draws(line: Line, machine: Text?, belt: Belt, stations: [Station]) -
       and is_named(stations, belt.to, target)
       and belt.outlet == name
       and identical(belt.share, share)
-    :machine(_) | :bin(_, _) => false
+    :machine(_) | :bin(_, _) | :limit(_) => false
   }
 }
 
@@ -148,9 +155,49 @@ pub spec fn open_machine(lines: [Line]) -> Text? {
   line = try lines.last()
   match line.statement {
     :machine(name) => name
-    :outlet(_, _, _) => open_machine(lines[..lines.size - 1])
+    :outlet(_, _, _) | :limit(_) => open_machine(lines[..lines.size - 1])
     :feed(_, _, _) | :bin(_, _) => none
   }
+}
+
+// There's a limit for each line that states one, even if it repeats another.
+pub spec fn are_stated(
+  limits: [Limit],
+  lines: [Line],
+  stations: [Station],
+  materials: [Text],
+) -> Bool {
+  line = lines.last() else return limits.is_empty()
+  above = lines[..lines.size - 1]
+  :limit(written) = line.statement else return are_stated(limits, above, stations, materials)
+  limits.last() is some(limit)
+    and states(written, limit, stations, materials)
+    and are_stated(limits[..limits.size - 1], above, stations, materials)
+}
+
+pub spec fn states(
+  written: syntax.Limit,
+  limit: Limit,
+  stations: [Station],
+  materials: [Text],
+) -> Bool {
+  is_named(stations, limit.station, written.name)
+    and limit.measure == written.measure
+    and stand_for(limit.materials, written.materials, materials)
+    and limit.direction == written.direction
+    and identical(limit.bound, written.bound)
+    and has_measure(stations[limit.station], limit)
+}
+
+// Only a machine has a load. The other measures are a bin's, and need some material to be about.
+pub spec fn has_measure(station: Station, limit: Limit) -> Bool {
+  if limit.measure == :load { return station.kind == :machine }
+  station.kind == :bin and limit.materials.size + station.wanted.size > 0
+}
+
+// Looking up a name gives the station that has it.
+spec fn is_index_of(numbers: Numbers, stations: [Station]) -> Bool {
+  every name, number in numbers { is_named(stations, number, name) }
 }
 
 pub spec fn is_named(stations: [Station], number: Int, name: Str) -> Bool {

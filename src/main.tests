@@ -303,6 +303,24 @@ test "a bin that wants several materials counts them together" with scenarios {
   })
 }
 
+test "a mistake in a limit, or a trap, leaves no report to judge" with scenarios {
+  unwanting = "feed tip -> residue: PET 1\nlimit residue: purity at least 90%\nbin residue\n"
+  trapping = """
+    feed tip -> drum: film 1
+    machine drum
+      again -> drum: rest
+    limit drum: load at most 5
+    """
+  with_tool(() => {
+    expect run_command("-", input: unwanting)
+      == refusal(2, "residue wants nothing, so it has no purity")
+    expect run_command("-", input: trapping) == CommandResult {
+      exit_code: 1,
+      stderr: "sortline: film can never leave the loop of drum (it gets there by tip -> drum)\n",
+    }
+  })
+}
+
 test "the help shows the format" with scenarios {
   with_tool(() => {
     expect run_command("--help").stdout.contains("bin bales wants PET")

@@ -13,9 +13,26 @@ pub type Statement =
   | machine(name: Text)
   | outlet(name: Text, target: Text, share: Share)
   | bin(name: Text, wanted: Set<Text>)
+  | limit(Limit)
 
 // `rest` is whatever the machine's other outlets don't take, of every material.
 pub type Share = listed(Map<Text, Ratio>) | rest
+
+// `materials` are those after `of`, and there are none if there's no `of`.
+pub data Limit {
+  name: Text,
+  measure: Measure,
+  materials: Set<Text>,
+  direction: Direction,
+  bound: Ratio,
+}
+
+pub type Measure = purity | recovery | content | load
+
+pub table Direction | words: Str {
+  at_least          | "at least"
+  at_most           | "at most"
+}
 
 // A mistake whose line isn't known yet.
 type Problem { message: Text }
@@ -84,15 +101,19 @@ fn read_statement(text: Str) -> Statement {
     ["machine", name] => :machine(read_name(name))
     ["bin", name] => :bin(read_name(name), Set())
     ["bin", name, "wants", _, ..] => :bin(read_name(name), read_materials(words[3..]))
+    ["limit", ..] => :limit(read_limit(head))
     ["machine", ..] => fail expected("machine NAME")
     ["bin", ..] => fail Problem { message: "expected 'bin NAME' or 'bin NAME wants MATERIAL, ...'" }
     ["feed", ..] => fail expected(feed_form)
-    else => fail Problem { message: "expected a feed, a machine, a bin or '{outlet_form}'" }
+    else => fail Problem {
+      message: "expected a feed, a machine, a bin, a limit or '{outlet_form}'",
+    }
   }
 }
 
 const feed_form = "feed NAME -> TARGET: MATERIAL AMOUNT, ..."
 const outlet_form = "OUTLET -> TARGET: MATERIAL FRACTION, ..."
+const limit_form = "limit NAME: MEASURE at least|most NUMBER"
 
 fn expected(form: Str) -> Problem { Problem { message: "expected '{form}'" } }
 
@@ -131,11 +152,45 @@ fn read_list(list: Str, quantity: Quantity) -> Map<Text, Ratio> {
 
     material = read_name(word)
     if by_material.has(material) { fail listed_twice(material) }
-    by_material[material] = read_number(number, quantity)
-      else fail Problem { message: "'{number}' isn't {quantity.description}" }
+    by_material[material] = read_number(number, quantity) else fail bad_number(number, quantity)
   }
 
   by_material
+}
+
+// The direction and the number are found from the end, since a material may be named `at`.
+fn read_limit(text: Str) -> Limit {
+  (head, some(tail)) = text.cut(':') else fail expected(limit_form)
+  [_, name] = unicode.words(head) else fail expected(limit_form)
+  words = unicode.words(tail)
+  (direction, number) = match words.last_items(3) {
+    ["at", "least", last] => (Direction.at_least, last)
+    ["at", "most", last] => (Direction.at_most, last)
+    else => fail expected(limit_form)
+  }
+
+  (measure, materials) = read_measure(words[..words.size - 3])
+  if measure == :load and direction != :at_most {
+    fail Problem { message: "a load takes only 'at most'" }
+  }
+
+  quantity: Quantity = if measure == :load { :rate } else { :fraction }
+  bound = read_number(number, quantity) else fail bad_number(number, quantity)
+  Limit { name: read_name(name), measure, materials, direction, bound }
+}
+
+fn read_measure(words: [Str]) -> (Measure, Set<Text>) {
+  match words {
+    ["purity"] => (:purity, Set())
+    ["recovery"] => (:recovery, Set())
+    ["load"] => (:load, Set())
+    ["content", "of", _, ..] => (:content, read_materials(words[2..]))
+    ["recovery", "of", _, ..] => (:recovery, read_materials(words[2..]))
+    ["load", "of", _, ..] => (:load, read_materials(words[2..]))
+    else => fail Problem {
+      message: "a measure is purity, recovery, load, or 'content|recovery|load of MATERIAL, ...'",
+    }
+  }
 }
 
 // Reads a list such as "news, mixed,OCC" from its words.
@@ -151,6 +206,10 @@ fn read_materials(words: [Str]) -> Set<Text> {
 }
 
 fn listed_twice(material: Str) -> Problem { Problem { message: "{material} is listed twice" } }
+
+fn bad_number(text: Str, quantity: Quantity) -> Problem {
+  Problem { message: "'{text}' isn't {quantity.description}" }
+}
 
 // The number that a text stands for. Only a fraction may end in %, and none is more than 1.
 spec fn written_number(text: Str, quantity: Quantity) -> Fraction? {

@@ -8,6 +8,10 @@ fn amounts(pairs: [(Str, Str)]) -> Map<Text, Ratio> {
 
 fn names(list: [Text]) -> Set<Text> { Set.of(list) }
 
+fn limit(name: Str, measure: Measure, list: [Text], direction: Direction, bound: Str) -> Statement {
+  :limit(Limit { name, measure, materials: names(list), direction, bound: number(bound) })
+}
+
 fn complaint(line: Str) -> Text {
   _ = read(line) catch mistake { return mistake.message }
   "none"
@@ -26,7 +30,7 @@ test "reads each kind of line" {
 }
 
 test "no word is reserved, except feed as an outlet's name" {
-  outlet = each("machine", "bin", "rest", "Feed", "feed_back")
+  outlet = each("machine", "bin", "limit", "rest", "Feed", "feed_back")
   expect statements("{outlet} -> bin: rest 1")
     == [:outlet(outlet, "bin", :listed(amounts([("rest", "1")])))]
   expect statements("feed feed -> feed: feed 1\nmachine feed\nbin feed wants feed") == [
@@ -55,6 +59,7 @@ const sample_lines = [
   "machine m2",
   "  overs->bales:PET 12.5%",
   "bin bales wants PET",
+  "limit m: load of A,B at most 2",
 ]
 
 fn outcome(file: Str) -> (List<Line>, Mistake?) {
@@ -132,7 +137,7 @@ test "says what form a line should have" {
   expect complaint("bin a wants") == "expected 'bin NAME' or 'bin NAME wants MATERIAL, ...'"
   expect complaint(each("feed a", "feed a -> b")) == "expected '{feed_form}'"
   expect complaint(each("a -> b", "-> b: rest", "a b -> c: rest")) == "expected '{outlet_form}'"
-  expect complaint("screen a") == "expected a feed, a machine, a bin or '{outlet_form}'"
+  expect complaint("screen a") == "expected a feed, a machine, a bin, a limit or '{outlet_form}'"
 }
 
 // Each row is the ways to type one letter. No row looks like another.
@@ -181,6 +186,7 @@ test "a name is what she sees, wherever it stands and however it's typed" (typin
     {text} -> {text}: {text} 1
     bin {text}
     bin {text} wants {text}
+    limit {text}: load of {text} at most 1
     """
   expect statements(file) == [
     :feed(name, name, amounts([(name, "1")])),
@@ -188,6 +194,7 @@ test "a name is what she sees, wherever it stands and however it's typed" (typin
     :outlet(name, name, :listed(amounts([(name, "1")]))),
     :bin(name, Set()),
     :bin(name, names([name])),
+    limit(name, :load, [name], :at_most, "1"),
   ]
   expect complaint("feed a -> b: {name} 1, {text} 2") == "{name} is listed twice"
   expect complaint("bin a wants {name}, {text}") == "{name} is listed twice"
@@ -242,4 +249,66 @@ test "refuses a bad list of wanted materials" {
   expect complaint("bin a wants {each("PET,", ",PET", "PET,,PP", ",")}") == "a name is missing"
   expect complaint("bin a wants PET PP").starts_with("'PET PP' isn't a name")
   expect complaint("bin a wants PET, PP, PET") == "PET is listed twice"
+}
+
+test "reads each kind of limit" {
+  expect statements("""
+    limit paper: purity at least 95%
+    limit paper:recovery at most .5
+    limit paper : content of film,trash at most 2%  # the buyer's terms
+      limit residue: recovery of PET at least 1/20
+    limit screen: load at most 13
+    limit screen: load of film , PET at  most 4/3
+    """)
+    == [
+      limit("paper", :purity, [], :at_least, "0.95"),
+      limit("paper", :recovery, [], :at_most, "0.5"),
+      limit("paper", :content, ["film", "trash"], :at_most, "0.02"),
+      limit("residue", :recovery, ["PET"], :at_least, "0.05"),
+      limit("screen", :load, [], :at_most, "13"),
+      limit("screen", :load, ["film", "PET"], :at_most, "4/3"),
+    ]
+}
+
+test "a limit's own words can be names in it" {
+  word = each("limit", "load", "purity", "of", "at", "most", "least", "1")
+  expect statements("limit {word}: load of {word} at most 1")
+    == [limit(word, :load, [word], :at_most, "1")]
+  expect statements("limit a: content of at, least, 1 at most 0")
+    == [limit("a", :content, ["at", "least", "1"], :at_most, "0")]
+}
+
+test "refuses a limit of the wrong form" {
+  rest = each(
+    "",
+    "a:",
+    "a load at most 1",
+    ": load at most 1",
+    "a b: load at most 1",
+    "a: load 1",
+    "a: load most 1",
+    "a: load at best 1",
+    "a: load at most",
+    "a: purity at least 95 %",
+  )
+  expect complaint("limit {rest}") == "expected '{limit_form}'"
+}
+
+test "refuses a measure that doesn't exist" {
+  measure =
+    each("", "Load", "yield", "content", "content of", "load of", "load PET", "purity of PET")
+  expect complaint("limit a: {measure} at most 1").starts_with("a measure is ")
+}
+
+test "refuses a limit's bad direction, list or number" {
+  load = each("load", "load of PET")
+  expect complaint("limit a: {load} at least 1") == "a load takes only 'at most'"
+  expect complaint("limit a: {load} at most 5%").starts_with("'5%' isn't an amount per hour")
+  expect complaint("limit a: load of PET, PET at most 1") == "PET is listed twice"
+  expect complaint("limit a: load of PET, at most 1") == "a name is missing"
+  expect complaint("limit a: load of PET PP at most 1").starts_with("'PET PP' isn't a name")
+
+  share = each("purity", "recovery", "content of PET", "recovery of PET")
+  bound = each("95", "100.1%", "-1", "0,5", "1/0")
+  expect complaint("limit a: {share} at most {bound}").starts_with("'{bound}' isn't a fraction")
 }
