@@ -5,6 +5,7 @@ import cli
 import io
 import system
 import ./layout
+import ./limits
 import ./plant
 import ./report
 
@@ -25,10 +26,11 @@ data Options {
 
 Options is cli.Cli { file as "FILE", decimals as "-d --decimals N" }
 
-table Failure | exit_code: u8 {
-  trapped     | 1
-  bad_input   | 2
-  output_lost | 3
+table Failure  | exit_code: u8 {
+  trapped      | 1
+  bad_input    | 2
+  output_lost  | 3
+  limit_missed | 4
 }
 
 // Prints the message on standard error, with any control characters escaped.
@@ -52,9 +54,10 @@ fn main() -> u8 {
     return Failure.trapped.exit_code
   }
 
-  io.with_stdout(add => add(report.results(design, tallies, options.decimals))) catch e {
+  verdicts = design.limits.map(limit => limits.judge(design, tallies, limit))
+  io.with_stdout(add => add(report.results(design, tallies, verdicts, options.decimals))) catch e {
     return complain(:output_lost, "the report is incomplete: {e}")
   }
 
-  0
+  if verdicts.all(verdict => verdict.is_met) { 0 } else { Failure.limit_missed.exit_code }
 }

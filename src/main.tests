@@ -321,6 +321,74 @@ test "a mistake in a limit, or a trap, leaves no report to judge" with scenarios
   })
 }
 
+test "a missed limit still gets the whole report, and exits with 4" with scenarios {
+  file = """
+    feed tip -> screen: news 6, OCC 3, film 1, trash 2
+    machine screen
+      flats -> paper: news 3/4, OCC 1/2, film 20%, trash 2.5%
+      rounds -> residue: rest
+    bin paper wants news, OCC
+    bin residue
+    limit paper: recovery at least 66.7%
+    limit paper: content of trash, film at most 4%
+    limit paper: recovery of news at least 0.7
+    limit residue: content of news,OCC at most 1/2
+    """
+  stdout = """
+    YIELD
+    Bin      Wants     Per hour  Purity  Recovery
+    paper    news,OCC       6.3   96.0%     66.7%
+    residue  -              5.8       -         -
+
+    BELTS, per hour
+    From    Outlet  To       news  OCC  film  trash  Total
+    tip     -       screen    6.0  3.0   1.0    2.0   12.0
+    screen  flats   paper     4.5  1.5   0.2    0.1    6.3
+    screen  rounds  residue   1.5  1.5   0.8    2.0    5.8
+
+    MACHINE LOADS, per hour, counting every pass
+    Machine  news  OCC  film  trash  Total
+    screen    6.0  3.0   1.0    2.0   12.0
+
+    BALANCE, per hour
+    Bin        news  OCC  film  trash  Total
+    paper       4.5  1.5   0.2    0.1    6.3
+    residue     1.5  1.5   0.8    2.0    5.8
+    Total out   6.0  3.0   1.0    2.0   12.0
+    Total in    6.0  3.0   1.0    2.0   12.0
+
+    LIMITS
+    Verdict  Name     Measure                Must be   Limit  Actual
+    MISSED   paper    recovery               at least  66.7%   66.7%
+    met      paper    content of trash,film  at most    4.0%    4.0%
+    met      paper    recovery of news       at least  70.0%   75.0%
+    MISSED   residue  content of news,OCC    at most   50.0%   52.2%
+
+    """
+  with_tool(() => {
+    expect run_command("--decimals 1 -", input: file) == CommandResult { exit_code: 4, stdout }
+  })
+}
+
+// The bales are exactly 80% pure, and the screen's load is exactly 30.
+test "exact values decide a verdict, whatever the decimals" with scenarios {
+  (limit, exit_code) = each(
+    ("bales: purity at least 4/5", 0),
+    ("bales: purity at most 80%", 0),
+    ("screen: load at most 30", 0),
+    ("bales: purity at least 80.000000000000000000000000000001%", 4),
+    ("bales: purity at most 79.999999999999999999999999999999%", 4),
+    ("screen: load at most 29.999999999999999999999999999999", 4),
+  )
+  with_tool(() => {
+    for decimals in [0, 3, 255] {
+      run = run_command("-d {decimals} -", input: "{small_line}\nlimit {limit}")
+      expect run.exit_code == exit_code and run.stderr == ""
+      expect run.stdout.contains(if exit_code == 0 { "\nmet " } else { "\nMISSED " })
+    }
+  })
+}
+
 test "the help shows the format" with scenarios {
   with_tool(() => {
     expect run_command("--help").stdout.contains("bin bales wants PET")
@@ -403,8 +471,10 @@ test "every cell and every refusal agrees with an exact model" (plant: Plant, de
   with_tool(() => {
     run = run_command("-d {decimals} -", input: plant.file())
     if loops.is_empty() {
-      expect run.exit_code == 0 and run.stderr == ""
-      expect run.stdout.lines().map(line => line.words().list().join(" ")) == plant.report(decimals)
+      expected = plant.report(decimals)
+      is_missed = expected.any(line => line.starts_with("MISSED"))
+      expect run.exit_code == (if is_missed { 4 } else { 0 }) and run.stderr == ""
+      expect run.stdout.lines().map(line => line.words().list().join(" ")) == expected
       return
     }
 

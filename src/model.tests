@@ -28,8 +28,59 @@ fn total_of(listing: Listing, amounts: [i128; 2]) -> i128 { listings[listing].su
 pub data Feed { to: Target, rates: [Pick; 2] }
 pub data Machine { to: Target, fractions: [Pick; 2], rest_to: Target, is_rest_first: Bool }
 
-// `seed` shuffles the stations in the file.
-pub data Plant { wants: [Listing?; 3], machines: [Machine; 3], feeds: [Feed; 2], seed: u16 }
+// A limit is on one of the three bins, or of the three machines if it's on a load.
+pub type Subject = Int where 0 <= it <= 2
+
+pub type Measure =
+  | purity
+  | recovery
+  | content_of(Listing)
+  | recovery_of(Listing)
+  | load
+  | load_of(Listing)
+
+pub data Limit { subject: Subject, measure: Measure, is_floor: Bool, bound: Pick }
+
+// `seed` shuffles the stations in the file, and scatters the limits among its lines.
+pub data Plant {
+  wants: [Listing?; 3],
+  machines: [Machine; 3],
+  feeds: [Feed; 2],
+  limits: List<Limit>,
+  seed: u16,
+}
+
+fn Limit.is_load(self) -> Bool { @measure is :load | :load_of(_) }
+
+fn Limit.station(self) -> Int {
+  if @is_load() { 3 + @subject } else { @subject }
+}
+
+fn Limit.thousandths(self) -> Int {
+  if @is_load() { rates[@bound] } else { fractions[@bound] }
+}
+
+fn Limit.direction(self) -> Str {
+  if @is_floor and not @is_load() { "at least" } else { "at most" }
+}
+
+fn Measure.words(self, comma: Str) -> Text {
+  match self {
+    :purity => "purity"
+    :recovery => "recovery"
+    :content_of(listing) => "content of {listed(listing, comma)}"
+    :recovery_of(listing) => "recovery of {listed(listing, comma)}"
+    :load => "load"
+    :load_of(listing) => "load of {listed(listing, comma)}"
+  }
+}
+
+// This leaves out the limits that would be mistakes, as their bin wants nothing.
+fn Plant.valid_limits(self) -> List<Limit> {
+  @limits.filter(
+    limit => limit.measure is not (:purity | :recovery) or @wants[limit.subject] is not none
+  )
+}
 
 data Belt { from: Int, outlet: Text, to: Int, thousandths: [Int; 2] }
 
@@ -66,6 +117,18 @@ fn Plant.belts_from(self, from: Int) -> List<Belt> {
 fn Plant.belts(self) -> List<Belt> { @stations().flat_map(station => @belts_from(station)) }
 
 pub fn Plant.file(self) -> Text {
+  var lines = @file_without_limits().lines().map(line => "{line}\n"), rng = random.new(u64(@seed))
+  limits = @valid_limits()
+  places = limits.map(_ => rng.below(lines.size + 1)).sorted()
+  for i, limit in limits {
+    terms = "{limit.measure.words(", ")} {limit.direction()} {with_point(limit.thousandths(), 3)}"
+    lines.insert(places[i] + i, "limit {names[limit.station()]}: {terms}\n")
+  }
+
+  lines.join("")
+}
+
+fn Plant.file_without_limits(self) -> Text {
   var file = ""
   for station in @stations() {
     if is_bin(station) {
@@ -229,7 +292,47 @@ pub fn Plant.report(self, decimals: Int) -> List<Text> {
 
   lines.push("Total out {flows.cells(belt => is_bin(belt.to))}")
   lines.push("Total in {flows.cells(belt => is_feed(belt.from))}")
+
+  limits = @valid_limits()
+  if not limits.is_empty() {
+    lines.append(["", "LIMITS", "Verdict Name Measure Must be Limit Actual"])
+    lines.append(limits.map(limit => @limit_row(flows, limit)))
+  }
+
   lines
+}
+
+// A limit's figure, as a top and a bottom. The bottom is 0 if there's no such figure.
+fn Plant.figure(self, flows: Flows, limit: Limit) -> (i128, i128) {
+  held = flows.carried(belt => belt.to == limit.station())
+  supply = flows.carried(belt => is_feed(belt.from))
+  listing = match limit.measure {
+    :purity | :recovery => @wants[limit.subject] else panic("the limit is valid")
+    :content_of(named) | :recovery_of(named) | :load_of(named) => named
+    :load => return (held[0] + held[1], flows.scale)
+  }
+
+  bottom = match limit.measure {
+    :purity | :content_of(_) => held[0] + held[1]
+    :recovery | :recovery_of(_) => total_of(listing, supply)
+    :load | :load_of(_) => flows.scale
+  }
+
+  (total_of(listing, held), bottom)
+}
+
+fn Plant.limit_row(self, flows: Flows, limit: Limit) -> Text {
+  (top, bottom) = @figure(flows, limit)
+  excess = 1000 * top - bottom * limit.thousandths()
+  is_met = bottom > 0 and if limit.direction() == "at least" { excess >= 0 } else { excess <= 0 }
+  figures = if limit.is_load() {
+    "{amount(limit.thousandths(), 1000, flows.decimals)} {amount(top, bottom, flows.decimals)}"
+  } else {
+    "{percent(limit.thousandths(), 1000, flows.decimals)} {percent(top, bottom, flows.decimals)}"
+  }
+
+  verdict = if is_met { "met" } else { "MISSED" }
+  "{verdict} {names[limit.station()]} {limit.measure.words(",")} {limit.direction()} {figures}"
 }
 
 fn one(decimals: Int) -> i128 { i128(Int.pow(10, decimals)) }

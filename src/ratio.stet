@@ -94,6 +94,13 @@ pub fn divide_exactly(multiple: Nat, factor: Nat) -> Nat {
 
 pub fn Ratio.is_zero(self) -> Bool { @numerator.is_zero() }
 
+// Returns a number below 0, 0 or above 0, as this is less than `other`, equal to it or more.
+pub fn Ratio.compare(self, other: Ratio) -> Int {
+  claim result.sign() == @exact().minus(other.exact()).top.sign()
+
+  @numerator.mul(other.denominator).compare(other.numerator.mul(@denominator))
+}
+
 // Finding common factors is what takes the time, so `add` and `mul` look for them before the
 // numbers grow (Knuth, The Art of Computer Programming, 4.5.1). The result is in lowest terms.
 pub fn Ratio.add(self, other: Ratio) -> Ratio {

@@ -2,9 +2,11 @@
 import unicode
 import ./figures
 import ./layout { Layout }
+import ./limits { Verdict }
 import ./network { Kind }
 import ./plant { TrappedMaterial }
 import ./ratio { Ratio }
+import ./syntax { Measure }
 import ./yields { Tally }
 
 // This stands for a figure that doesn't exist, such as the purity of an empty bin.
@@ -12,13 +14,15 @@ const no_figure = "-"
 
 type Row = List<Text>
 
-pub fn results(layout: Layout, tallies: [Tally], decimals: u8) -> Text {
-  [
+pub fn results(layout: Layout, tallies: [Tally], verdicts: [Verdict], decimals: u8) -> Text {
+  var sections: List<Text> = [
     yield_table(layout, tallies, decimals),
     belt_table(layout, tallies, decimals),
     machine_table(layout, tallies, decimals),
     balance_table(layout, tallies, decimals),
-  ].join("\n")
+  ]
+  if not verdicts.is_empty() { sections.push(limit_table(layout, verdicts, decimals)) }
+  sections.join("\n")
 }
 
 fn yield_table(layout: Layout, tallies: [Tally], decimals: u8) -> Text {
@@ -65,6 +69,31 @@ fn balance_table(layout: Layout, tallies: [Tally], decimals: u8) -> Text {
   rows.push(material_row(["Total out"], tallies.map(tally => tally.binned()), decimals))
   rows.push(material_row(["Total in"], tallies.map(tally => tally.fed()), decimals))
   section("BALANCE, per hour", rows, name_columns: 1)
+}
+
+fn limit_table(layout: Layout, verdicts: [Verdict], decimals: u8) -> Text {
+  var rows: List<Row> = [["Verdict", "Name", "Measure", "Must be", "Limit", "Actual"]]
+  for Verdict { limit, actual, is_met } in verdicts {
+    var measure: Text = limit.measure.name
+    if not limit.materials.is_empty() {
+      measure.add(" of {material_list(layout, limit.materials)}")
+    }
+
+    rows.push([
+      if is_met { "met" } else { "MISSED" },
+      layout.stations[limit.station].name,
+      measure,
+      limit.direction.words,
+      measured(limit.measure, limit.bound, decimals),
+      actual.map(value => measured(limit.measure, value, decimals)) else no_figure,
+    ])
+  }
+
+  section("LIMITS", rows, name_columns: 4)
+}
+
+fn measured(measure: Measure, value: Ratio, decimals: u8) -> Text {
+  if measure == :load { figures.amount(value, decimals) } else { figures.percent(value, decimals) }
 }
 
 // What enters each station of one kind.

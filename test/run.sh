@@ -33,7 +33,12 @@ sed 's/PET 0.0*1/PET 0/' slow > trap
 expect_exit 1 "$PROGRAM" trap
 expect_text err 'PET can never leave the loop of drum'
 
+{ cat slow; echo 'limit bales: purity at least 76%'; } > missed
+expect_exit 4 "$PROGRAM" missed
+expect_text out 'MISSED   bales  purity   at least  76.000%  75.000%'
+
 if [ -w /dev/full ]; then
+  expect_exit 3 sh -c '"$PROGRAM" missed > /dev/full'
   expect_exit 3 sh -c '"$PROGRAM" slow > /dev/full'
   expect_text err 'the report is incomplete'
 fi
