@@ -41,7 +41,32 @@ pub fn amount(value: Ratio, decimals: u8) -> Text {
   claim if result == "0" or units_shown(result, decimals) == 0 { value.is_zero() }
 
   if value.is_zero() { return "0" }
-  units = rounded(value, units_in_one(decimals))
+  nonzero_amount(rounded(value, units_in_one(decimals)), decimals)
+}
+
+// Whether `value` has so many whole units of its last place, and not one more.
+pub spec fn rounds_down_to(value: Fraction, units: Int, decimals: Int) -> Bool {
+  0 <= value.top * big.power(10, decimals) - units * value.bottom < value.bottom
+}
+
+// This is like `amount`, but is never above the value.
+pub fn amount_rounded_down(value: Ratio, decimals: u8) -> Text {
+  claim if value.is_zero() {
+    result == "0"
+  } else if rounds_down_to(value.exact(), 0, decimals) {
+    shows_bound(result, '<', 1, decimals)
+  } else {
+    units_shown(result, decimals) is some(units) and rounds_down_to(value.exact(), units, decimals)
+  }
+
+  if value.is_zero() { return "0" }
+  division = value.numerator.mul(units_in_one(decimals)).div_rem(value.denominator)
+    else panic("a denominator isn't 0")
+  nonzero_amount(division.quotient, decimals)
+}
+
+// Writes an amount that wasn't 0 before it was rounded to `units`.
+fn nonzero_amount(units: Nat, decimals: u8) -> Text {
   if units.is_zero() {
     "<{with_point(Nat.from_u64(1), decimals)}"
   } else {

@@ -30,3 +30,13 @@ test "a number with that many decimals is written as it was read" (whole: u32, t
   text = "{Int(whole) + 1}.{(Int(thousandths) % 1000).zero_pad(3)}"
   expect amount(number(text), 3) == text
 }
+
+test "an amount that's rounded down is never above its value, and a trace still shows" {
+  expect amount_rounded_down(number("2/3"), 3) == "0.666"
+  expect amount_rounded_down(number("9.99999999999999999999999"), 3) == "9.999"
+  expect amount_rounded_down(number("10"), 3) == "10.000"
+  expect amount_rounded_down(number("0.001"), 3) == "0.001"
+  expect amount_rounded_down(number("0.0009"), 3) == "<0.001"
+  expect amount_rounded_down(number("0.9"), 0) == "<1"
+  expect amount_rounded_down(number("0"), 3) == "0"
+}

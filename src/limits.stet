@@ -66,3 +66,93 @@ fn measure(layout: Layout, tallies: [Tally], limit: Limit) -> Ratio? {
     :load => yields.entering(tallies, station, materials)
   }
 }
+
+// The greatest total supply that meets every load limit, and the machines that it fills.
+pub data HighestFeed { per_hour: Ratio, machines: List<Size> }
+
+// Scaling the feeds from `supply` to `feed` scales each load by the same factor. This is above 0 if
+// that takes the load over its limit, and is 0 if it's just at it.
+pub spec fn Verdict.overload(self, load: Ratio, supply: Ratio, feed: Ratio) -> Int {
+  load.exact().times(feed.exact()).minus(@limit.bound.exact().times(supply.exact())).top
+}
+
+pub spec fn Verdict.is_missed_at(self, supply: Ratio, feed: Ratio) -> Bool {
+  @limit.measure == :load and @actual is some(load) and @overload(load, supply, feed) > 0
+}
+
+pub spec fn Verdict.is_full_at(self, supply: Ratio, feed: Ratio) -> Bool {
+  @is_loaded() and @actual is some(load) and @overload(load, supply, feed) == 0
+}
+
+pub spec fn Verdict.is_loaded(self) -> Bool {
+  @limit.measure == :load and @actual is some(load) and not load.is_zero()
+}
+
+// `supply` is today's total, at which the verdicts were reached. Returns none if there's no limit.
+pub fn highest_feed(verdicts: [Verdict], supply: Ratio) -> HighestFeed? {
+  claim (result is none) == every verdict in verdicts { not verdict.is_loaded() }
+
+  // It's safe to run at, and nothing higher is.
+  claim if result is some(highest) {
+    every verdict in verdicts { not verdict.is_missed_at(supply, highest.per_hour) }
+  }
+
+  claim every feed: Ratio {
+    if result is some(highest) and feed.is_above(highest.per_hour) {
+      any verdict in verdicts { verdict.is_missed_at(supply, feed) }
+    }
+  }
+
+  // Each machine that it fills is named once, in the order of the file, and no other is.
+  claim if result is some(HighestFeed { per_hour, machines }) {
+    (every i in 1..machines.size { machines[i - 1] < machines[i] }) and every machine: Size {
+      machines.has(machine) == any verdict in verdicts {
+        verdict.limit.station == machine and verdict.is_full_at(supply, per_hour)
+      }
+    }
+  }
+
+  allowances = verdicts.map(verdict => verdict.feed_allowed(supply))
+  per_hour = try lowest(allowances)
+  var machines = Set<Size>()
+  for v, allowance in allowances {
+    if allowance is some(feed) and feed.compare(per_hour) == 0 {
+      machines.add(verdicts[v].limit.station)
+    }
+  }
+
+  HighestFeed { per_hour, machines: machines.keys().sorted() }
+}
+
+// The total supply that takes this load just to its limit. It's none if no supply would.
+fn Verdict.feed_allowed(self, supply: Ratio) -> Ratio? {
+  claim (result is not none) == @is_loaded()
+  claim every feed: Ratio {
+    if result is some(allowed) {
+      @is_missed_at(supply, feed) == feed.is_above(allowed)
+        and @is_full_at(supply, feed) == feed.is_exactly(allowed.exact())
+    }
+  }
+
+  if @limit.measure != :load { return none }
+  @limit.bound.mul(supply).checked_div(try @actual)
+}
+
+fn lowest(allowances: [Ratio?]) -> Ratio? {
+  claim (result is none) == every allowance in allowances { allowance is none }
+  claim if result is some(least) {
+    (any allowance in allowances { identical(allowance, result) })
+      and every allowance in allowances {
+        if allowance is some(feed) { not least.is_above(feed) }
+      }
+  }
+
+  var least: Ratio? = none
+  for allowance in allowances {
+    feed = allowance else continue
+    if least is some(earlier) and earlier.compare(feed) <= 0 { continue }
+    least = feed
+  }
+
+  least
+}

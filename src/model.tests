@@ -299,7 +299,35 @@ pub fn Plant.report(self, decimals: Int) -> List<Text> {
     lines.append(limits.map(limit => @limit_row(flows, limit)))
   }
 
+  loads = limits.filter(limit => limit.is_load())
+  if not loads.is_empty() {
+    lines.append(["", "Highest feed: {@highest_feed(flows, loads)}"])
+  }
+
   lines
+}
+
+fn Plant.highest_feed(self, flows: Flows, limits: [Limit]) -> Text {
+  loaded = limits.map(limit => (limit, @figure(flows, limit).0)).filter(((_, load)) => load > 0)
+  tightest = loaded.filter(((limit, load)) => {
+    loaded.all(
+      ((other, other_load)) => other_load * limit.thousandths() <= load * other.thousandths()
+    )
+  })
+
+  (first, first_load) = tightest.first() else return "no limit"
+  supply = flows.carried(belt => is_feed(belt.from)).sum()
+  units = supply * first.thousandths() * one(flows.decimals) / (1000 * first_load)
+  figure: Text = if first.thousandths() == 0 {
+    "0"
+  } else if units == 0 {
+    "<{with_point(1, flows.decimals)}"
+  } else {
+    with_point(units, flows.decimals)
+  }
+
+  machines = @stations().filter(station => tightest.any(((limit, _)) => limit.station() == station))
+  "{figure} per hour, set by {machines.map(machine => names[machine]).join(", ")}"
 }
 
 // A limit's figure, as a top and a bottom. The bottom is 0 if there's no such figure.

@@ -28,6 +28,8 @@ pub spec fn Ratio.is_exactly(self, fraction: Fraction) -> Bool {
   fraction.bottom > 0 and @equals(fraction.top, fraction.bottom)
 }
 
+pub spec fn Ratio.is_above(self, other: Ratio) -> Bool { @exact().minus(other.exact()).top > 0 }
+
 pub spec fn Fraction.plus(self, other: Fraction) -> Fraction {
   Fraction { top: @top * other.bottom + other.top * @bottom, bottom: @bottom * other.bottom }
 }

@@ -22,6 +22,10 @@ pub fn results(layout: Layout, tallies: [Tally], verdicts: [Verdict], decimals: 
     balance_table(layout, tallies, decimals),
   ]
   if not verdicts.is_empty() { sections.push(limit_table(layout, verdicts, decimals)) }
+  if verdicts.any(verdict => verdict.limit.measure == :load) {
+    sections.push(highest_feed_line(layout, tallies, verdicts, decimals))
+  }
+
   sections.join("\n")
 }
 
@@ -94,6 +98,14 @@ fn limit_table(layout: Layout, verdicts: [Verdict], decimals: u8) -> Text {
 
 fn measured(measure: Measure, value: Ratio, decimals: u8) -> Text {
   if measure == :load { figures.amount(value, decimals) } else { figures.percent(value, decimals) }
+}
+
+fn highest_feed_line(layout: Layout, tallies: [Tally], verdicts: [Verdict], decimals: u8) -> Text {
+  supply = ratio.sum(tallies.map(tally => tally.fed()))
+  highest = limits.highest_feed(verdicts, supply) else return "Highest feed: no limit\n"
+  per_hour = figures.amount_rounded_down(highest.per_hour, decimals)
+  machines = highest.machines.map(machine => layout.stations[machine].name)
+  "Highest feed: {per_hour} per hour, set by {machines.join(", ")}\n"
 }
 
 // What enters each station of one kind.
