@@ -3,6 +3,8 @@ import ./layout { Layout, Limit }
 import ./ratio { Fraction, Ratio }
 import ./yields { Tally, inflow_of, supply_of, whole_inflow }
 
+part proofs/limits
+
 // `actual` is none if the figure doesn't exist, such as the content of an empty bin.
 pub data Verdict { limit: Limit, actual: Ratio?, is_met: Bool }
 
@@ -37,6 +39,7 @@ pub fn judge(layout: Layout, tallies: [Tally], limit: Limit) -> Verdict {
   claim identical(result.limit, limit), is_figure(result.actual, figure)
 
   actual = measure(layout, tallies, limit)
+  proof judged_in_either_form(actual, figure, limit)
   is_met = actual is some(value) and match limit.direction {
     :at_least => value.compare(limit.bound) >= 0
     :at_most => value.compare(limit.bound) <= 0
@@ -116,6 +119,12 @@ pub fn highest_feed(verdicts: [Verdict], supply: Ratio) -> HighestFeed? {
   per_hour = try lowest(allowances)
   var machines = Set<Size>()
   for v, allowance in allowances {
+    invariant every machine: Size {
+      machines.has(machine) == any verdict in verdicts[..v] {
+        verdict.limit.station == machine and verdict.is_full_at(supply, per_hour)
+      }
+    }
+
     if allowance is some(feed) and feed.compare(per_hour) == 0 {
       machines.add(verdicts[v].limit.station)
     }
@@ -135,22 +144,31 @@ fn Verdict.feed_allowed(self, supply: Ratio) -> Ratio? {
   }
 
   if @limit.measure != :load { return none }
-  @limit.bound.mul(supply).checked_div(try @actual)
+  (load, scaled_bound) = (try @actual, @limit.bound.mul(supply))
+  allowed = try scaled_bound.checked_div(load)
+  spec exact_bound = @limit.bound.exact().times(supply.exact())
+  proof ratio.quotients_agree(scaled_bound, load, exact_bound, load.exact())
+  proof overloaded_above(self, load, supply, allowed)
+  allowed
+}
+
+spec fn is_lowest(least: Ratio?, allowances: [Ratio?]) -> Bool {
+  value = least else return every allowance in allowances { allowance is none }
+  (any allowance in allowances { identical(allowance, least) }) and every allowance in allowances {
+    if allowance is some(feed) { not value.is_above(feed) }
+  }
 }
 
 fn lowest(allowances: [Ratio?]) -> Ratio? {
-  claim (result is none) == every allowance in allowances { allowance is none }
-  claim if result is some(least) {
-    (any allowance in allowances { identical(allowance, result) })
-      and every allowance in allowances {
-        if allowance is some(feed) { not least.is_above(feed) }
-      }
-  }
+  claim is_lowest(result, allowances)
 
   var least: Ratio? = none
-  for allowance in allowances {
+  for at, allowance in allowances {
+    invariant is_lowest(least, allowances[..at])
+
     feed = allowance else continue
     if least is some(earlier) and earlier.compare(feed) <= 0 { continue }
+    proof ratio.order_is_transitive(feed, least else feed)
     least = feed
   }
 

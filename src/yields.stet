@@ -1,7 +1,9 @@
 // What a steady flow comes to: the amounts per hour, and each bin's purity and recovery.
 import big { Nat }
 import ./network { Belt, Flows, Load, Network, carried, steady_flow_is_conserved }
-import ./ratio { Fraction, Ratio, exact_sum, sum_at }
+import ./ratio { Fraction, Ratio, exact_sum, sum_at, terms_at }
+
+part proofs/yields
 
 // One material's steady flow, added up. The report can't be given a flow that isn't steady.
 pub type Tally {
@@ -108,19 +110,27 @@ pub spec fn supply_of(tallies: [Tally], materials: Set<Size>) -> Fraction {
 pub fn entering(tallies: [Tally], station: Size, materials: Set<Size>) -> Ratio {
   claim result.is_exactly(inflow_of(tallies, station, materials))
 
-  ratio.sum(materials.map(m => tallies[m].entering(station)))
+  amounts = materials.map(m => tallies[m].entering(station))
+  sum = ratio.sum(amounts)
+  spec inflows = tallies.map(tally => tally.inflow(station))
+  proof ratio.sums_agree(amounts, terms_at(inflows, materials.keys()), sum)
+  sum
 }
 
 pub fn all_entering(tallies: [Tally], station: Size) -> Ratio {
   claim result.is_exactly(whole_inflow(tallies, station))
 
-  ratio.sum(tallies.map(tally => tally.entering(station)))
+  amounts = tallies.map(tally => tally.entering(station))
+  sum = ratio.sum(amounts)
+  proof ratio.sums_agree(amounts, tallies.map(tally => tally.inflow(station)), sum)
+  sum
 }
 
 // How much of all that's in this bin is these materials. For those that the bin wants, that's its
 // purity. It's none if the bin is empty.
 pub fn content(tallies: [Tally], bin: Size, materials: Set<Size>) -> Ratio? {
   spec inflows = tallies.map(tally => tally.inflow(bin))
+  claim (result is none) == (whole_inflow(tallies, bin).top == 0)
   claim (result is none) == every inflow in inflows { inflow.top == 0 }
   claim if result is some(share) {
     share.is_exactly(inflow_of(tallies, bin, materials).over(whole_inflow(tallies, bin)))
@@ -133,7 +143,16 @@ pub fn content(tallies: [Tally], bin: Size, materials: Set<Size>) -> Ratio? {
       == every material, inflow in inflows { materials.has(material) or inflow.top == 0 }
   }
 
-  entering(tallies, bin, materials).checked_div(all_entering(tallies, bin))
+  proof ratio.sum_is_zero(inflows)
+  proof ratio.sum_covers_terms(inflows, materials.keys())
+  (part, whole) = (entering(tallies, bin, materials), all_entering(tallies, bin))
+  proof ratio.shares_agree(
+    part,
+    whole,
+    inflow_of(tallies, bin, materials),
+    whole_inflow(tallies, bin),
+  )
+  part.checked_div(whole)
 }
 
 // How much of these materials' combined supply ends up in this bin. It's none if there's no supply.
@@ -147,6 +166,23 @@ pub fn recovery(tallies: [Tally], bin: Size, materials: Set<Size>) -> Ratio? {
   // However often the materials go round, no bin recovers more than was supplied.
   claim if result is some(share) { share.numerator.value() <= share.denominator.value() }
 
-  supply = ratio.sum(materials.map(m => tallies[m].fed()))
-  entering(tallies, bin, materials).checked_div(supply)
+  proof bin_holds_part_of_supply(tallies, bin, materials)
+  (part, whole) = (entering(tallies, bin, materials), supply(tallies, materials))
+  proof ratio.shares_agree(
+    part,
+    whole,
+    inflow_of(tallies, bin, materials),
+    supply_of(tallies, materials),
+  )
+  part.checked_div(whole)
+}
+
+fn supply(tallies: [Tally], materials: Set<Size>) -> Ratio {
+  claim result.is_exactly(supply_of(tallies, materials))
+
+  amounts = materials.map(m => tallies[m].fed())
+  sum = ratio.sum(amounts)
+  spec supplies = tallies.map(tally => tally.supplied())
+  proof ratio.sums_agree(amounts, terms_at(supplies, materials.keys()), sum)
+  sum
 }

@@ -1,0 +1,28 @@
+part of yields
+
+proof fn bin_holds_part_of_supply(tallies: [Tally], bin: Size, materials: Set<Size>) {
+  require every m in materials.keys() {
+    m < tallies.size and tallies[m].network.stations.get(bin) == :bin
+  }
+
+  claim ratio.is_part_of(inflow_of(tallies, bin, materials), supply_of(tallies, materials))
+
+  prove every m in materials.keys() {
+    ratio.is_part_of(tallies[m].inflow(bin), tallies[m].supplied())
+  } by {
+    bin_holds_part_of_one_supply(tallies[m], bin)
+  }
+
+  ratio.smaller_terms_smaller_sum(
+    terms_at(tallies.map(tally => tally.inflow(bin)), materials.keys()),
+    terms_at(tallies.map(tally => tally.supplied()), materials.keys()),
+  )
+}
+
+proof fn bin_holds_part_of_one_supply(tally: Tally, bin: Size) {
+  require tally.network.stations.get(bin) == :bin
+  claim ratio.is_part_of(tally.inflow(bin), tally.supplied())
+
+  steady_flow_is_conserved(tally.network, tally.flows)
+  prove tally.network.inflow(tally.flows, bin) <= tally.network.binned(tally.flows)
+}
