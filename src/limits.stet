@@ -33,9 +33,13 @@ pub spec fn satisfies(figure: Fraction, limit: Limit) -> Bool {
   }
 }
 
+pub spec fn meets(layout: Layout, tallies: [Tally], limit: Limit) -> Bool {
+  exact_figure(layout, tallies, limit) is some(figure) and satisfies(figure, limit)
+}
+
 pub fn judge(layout: Layout, tallies: [Tally], limit: Limit) -> Verdict {
   spec figure = exact_figure(layout, tallies, limit)
-  claim result.is_met == (figure is some(exact) and satisfies(exact, limit))
+  claim result.is_met == meets(layout, tallies, limit)
   claim identical(result.limit, limit), is_figure(result.actual, figure)
 
   actual = measure(layout, tallies, limit)

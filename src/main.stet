@@ -39,6 +39,13 @@ fn complain(failure: Failure, message: Str) -> u8 {
 }
 
 fn main() -> u8 {
+  // Once a layout has been run, 0 means that all its limits are met, and 4 that one isn't.
+  claim every plant.simulate(simulated) returned flow {
+    if result == 0 or result == 4 {
+      (result == 0) == every limit in simulated.limits { limits.meets(simulated, flow, limit) }
+    }
+  }
+
   options = cli.read<Options>("sortline") catch e { return cli.report(e) }
   file = io.reader_or_stdin(options.file.path()).read_all() catch e {
     return complain(:bad_input, "{e}")
