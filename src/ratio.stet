@@ -153,7 +153,8 @@ pub fn sum(ratios: [Ratio]) -> Ratio {
   for i, ratio in ratios {
     invariant total.is_exactly(exact_sum(ratios[..i].map(done => done.exact())))
 
-    total = total.add(ratio)
+    // Many sums have just one term, and adding that to 0 would look for common factors again.
+    total = if i == 0 { ratio } else { total.add(ratio) }
   }
 
   total
