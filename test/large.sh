@@ -27,6 +27,24 @@ row 1000 0.1 m1 far | "$PROGRAM" - > out
 grep -Eq '^far +PET +1\.000 +100\.000% +100\.000%$' out
 grep -Eq '^m1 +[0-9]{955}\.[0-9]{3} ' out
 
+# Everything goes straight through, so all the machines tie, in whatever order they're rated.
+{
+  row 10000 1 near far
+  awk 'BEGIN { for (i = 10000; i >= 1; i--) print "limit m" i ": load at most 5/3" }'
+} | "$PROGRAM" - > out
+[ "$(grep -c '^met ' out)" = 10000 ]
+grep -q '^Highest feed: 1\.666 per hour, set by m1, m2, .*, m9999, m10000$' out
+
+# A bin wants 50,000 of the 100,000 materials that it gets.
+awk 'BEGIN {
+  printf "feed infeed -> bales: m1 1"
+  for (i = 2; i <= 100000; i++) printf ", m%d 1", i
+  printf "\nbin bales wants m1"
+  for (i = 2; i <= 50000; i++) printf ", m%d", i
+  print "\nlimit bales: purity at least 1/2"
+}' | "$PROGRAM" - > out
+grep -Eq '^met +bales +purity +at least +50\.000% +50\.000%$' out
+
 # With both ends closed, every machine is in the trap.
 code=0
 row 10000 1/2 m1 m1 | "$PROGRAM" - 2> err || code=$?
