@@ -1,9 +1,9 @@
 # sortline
 
 Predicts what a recycling sorting line recovers, including material that's sent around again. It
-reports the steady flow on every belt, and each bin's purity and recovery. The arithmetic is done in
-exact fractions, so a loop that drains very slowly gets the right answer, and one that never drains
-is refused.
+reports the steady flow on every belt, and each bin's purity and recovery, and judges them against
+your buyers' terms and your machines' ratings. The arithmetic is done in exact fractions, so a loop
+that drains very slowly gets the right answer, and one that never drains is refused.
 
     stet build -o tmp/sortline
     tmp/sortline examples/containers.line
@@ -43,6 +43,7 @@ combined supply ends up there.
 - One outlet of a machine may take the `rest` of every material. Without one, each material's
   fractions have to add up to exactly 1.
 - A `bin` may list the materials that it `wants`, as in `bin paper wants news, mixed, OCC`.
+- A `limit` states a buyer's term or a machine's rating. See Limits, below.
 - A name is one word. Capitals tell feeds, machines, bins and outlets apart, but two materials that
   differ only in capitals, such as `PET` and `pet`, are a mistake.
 - A line's first `#` begins a comment if it starts the line or follows a space of any kind, and isn't
@@ -53,6 +54,43 @@ combined supply ends up there.
 can't be known from the file. It becomes a separate material with its own column, and PET's recovery
 leaves it out.
 
+## Limits
+A limit is `limit NAME: MEASURE at least NUMBER`, or the same with `at most`. It may stand anywhere,
+even among a machine's outlets. Each is judged alone, so they may repeat or contradict each other.
+
+| On | Measure | What it is |
+|-|-|-|
+| a bin that wants something | `purity`, `recovery` | its figure in YIELD |
+| any bin | `content of film, trash` | those materials' share of all that it holds |
+| any bin | `recovery of film, trash` | the share of their combined supply that ends there |
+| a machine | `load` | all that enters it per hour, counting every pass |
+| a machine | `load of film, trash` | the same, of just those materials |
+
+A bin's number is written like an outlet's fraction, and a machine's like a feed's amount. A load
+takes only `at most`. Add these lines to the layout above:
+
+    limit bales: purity at least 80%
+    limit residue: content of PET at most 1/20
+    limit screen: load at most 40
+
+Its report then ends like this, and the exit code is 4, since a limit is missed.
+
+    LIMITS
+    Verdict  Name     Measure         Must be     Limit   Actual
+    met      bales    purity          at least  80.000%  80.000%
+    MISSED   residue  content of PET  at most    5.000%   5.263%
+    met      screen   load            at most    40.000   30.000
+
+    Highest feed: 38.666 per hour, set by screen
+
+Exact values decide a verdict, and equality meets a limit, so a missed row's figures may look equal.
+A figure that doesn't exist, such as an empty bin's content, is `-`, and its limit is missed.
+
+The **highest feed** is shown if any limit is on a load. It's the greatest total supply that meets
+every load limit, with all the feeds scaled by one factor. Bins' limits play no part. It's rounded
+down, so that it's safe to run at. Machines that tie are all named, and if every limited load is 0,
+it's `no limit`.
+
 ## Refusals
 If a material reaches a loop that it can never leave, there's no report, and each such loop is named:
 
@@ -60,13 +98,16 @@ If a material reaches a loop that it can never leave, there's no report, and eac
     sortline: film can never leave the loop of a, b (it gets there by in -> a)
 
 The exit code is 1 for that, 2 for a mistake in the file or the command line, and 3 if the report
-can't be written. If its reader goes away first, as `| head` may, the code is 141.
+can't be written. If its reader goes away first, as `| head` may, the code is 141. Each of these
+comes before the 4 for a missed limit.
 
 ## Size
 Exact numbers get longer as a line does. With 10 materials and loops all along the line, 200
 machines take a third of a second, and 1,000 take 15 seconds. If their belts join machines at
 random, 200 take 6 seconds. Even with short numbers, the time grows at least as the square of the
 size: 40,000 machines in a row, 40,000 outlets on one machine or 20,000 traps take 3 or 4 seconds.
+A million limits on a small line take 2 seconds. Each limit on a purity, a content or a whole load
+adds up every material, so with 100,000 materials, 200 of those take 5 seconds.
 
 ## What's proved, checked and tested
 **Checked on every run,** exactly, before anything is printed:
@@ -84,15 +125,18 @@ program would stop with a panic.
 | About | What's proved | Where the proof stops |
 |-|-|-|
 | Numbers | A number, a fraction or a percentage is read as just what its digits say. Adding, subtracting, multiplying and dividing are exact at any size. | Lowest terms are only tested. The `big` library's own claims are assumed. |
-| The layout | An accepted layout has the stations, belts, materials and wanted materials that its lines give. Each material's network has those stations and belts, with the amounts that are listed, or the rest. Each machine's fractions add up to 1. No two of its materials differ only in capitals, by Unicode's default rules, and no outlet is named `feed`. | Splitting the file into lines, finding their comments, and reading each into its names and lists of numbers, is only tested. So are the materials' order, the Turkish capitals of `i` and `ı`, that a valid layout is accepted, and the line and wording of a mistake. |
+| The layout | An accepted layout has the stations, belts, materials, wanted materials and limits that its lines give, and each limit is on a machine or a bin that has its measure. Each material's network has those stations and belts, with the amounts that are listed, or the rest, whatever the wants and limits are. Each machine's fractions add up to 1. No two of its materials differ only in capitals, by Unicode's default rules, and no outlet is named `feed`. | Splitting the file into lines, finding their comments, and reading each into its names, lists, measure and direction, is only tested. So are the materials' order, the Turkish capitals of `i` and `ı`, that a valid layout is accepted, and the line and wording of a mistake. |
 | The flow | No answer skips the checks above, and each material's flow is checked against its own network. In a flow that passes, what enters the plant equals what leaves it. | That the checks always pass is only tested. So is that a closed loop which nothing reaches is shown as empty. |
 | Traps | Given those checks, a layout is refused as trapping if, and only if, it traps a material, and the refusal lists every such material. A network with a trap has no steady flow, so none is refused that could have settled. | If one material has several traps, that all of them are listed is only tested. So are the message and the exit code. |
-| Yields | The amounts on a belt and into a machine or a bin, and the totals in and out, are those of the checked flow. Purity is a bin's wanted material over all that it holds, and is 100% only if it holds nothing else. Recovery is that material over its supply. Neither is ever above 100%. For a bin that wants a material, purity is missing only if the bin is empty, and recovery only if there's no supply. | Which figure goes in which cell of the report, and which are added up for a Total, is only tested. |
-| Figures | A figure reads back as the exact value, rounded once to the nearest, or is marked `<` or `>`. A trace is never written as nothing, and nearly all is never written as 100%. | Lining them up in columns and printing them is only tested. |
+| Yields | The amounts on a belt and into a machine or a bin, and the totals in and out, are those of the checked flow. Purity, or content, is the sum of the listed materials over all that the bin holds, and is 100% only if it holds nothing else. Recovery is that sum over their combined supply. Neither is ever above 100%. For a bin that wants something, purity is missing only if the bin is empty, and recovery only if that supply is 0. | Which figure goes in which cell of the report, and which are added up for a Total, is only tested. |
+| Limits | A limit is judged as met if, and only if, its exact figure exists and satisfies it. Once a layout has been run, exit code 0 means that all its limits are met, and 4 that one isn't. | The rows of LIMITS, including the word that's printed for a verdict, are only tested. So are the other exit codes. |
+| The highest feed | With each load scaled in proportion to the supply, every load limit is met at the highest feed, and one is missed at anything above it. Just the machines that are then at a limit on a load above 0 are named, once each and in order. There's no limit if, and only if, every limited load is 0. | That loads really scale with the feeds is only tested, by running a line again at its highest feed and just above. So are adding up today's supply, and when and how the line is printed. |
+| Figures | A figure reads back as the exact value, rounded once to the nearest (or down, for the highest feed), or is marked `<` or `>`. A trace is never written as nothing, and nearly all is never written as 100%. | Lining them up in columns and printing them is only tested. |
 
 **The tests** compare every cell of the report, and every trap that's named, with an exact model that
 shares no code with the program (src/model.tests). Its plants have two materials, two feeds, three
-machines and three bins, in any order. Other tests compare the solver with a plant that's simply
-left running, and try plants whose answers are known, with up to 12 materials or 10,000 machines.
+machines, three bins and limits of every kind, in any order. Other tests compare the solver with a
+plant that's simply left running, and try plants whose answers are known, with up to 100,000
+materials or 10,000 machines.
 The reader is tested on every kind of line break, on a `#` at every position of a line, and on names
 that are typed in several ways or with other capitals.

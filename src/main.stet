@@ -11,13 +11,21 @@ import ./report
 
 // Predicts what a recycling sorting line recovers. A layout has lines like these:
 //
-// feed infeed -> screen: PET 2, glass 3
+// feed infeed -> screen: PET 2, glass 3, cans 1
 // machine screen
 // overs -> bales: PET 90%, glass 5%
 // again -> screen: PET 0.05
-// unders -> residue: rest
+// unders -> mixed: rest
 // bin bales wants PET
-// bin residue
+// bin mixed wants glass, cans
+// limit bales: purity at least 90%
+// limit bales: recovery at least 0.9
+// limit bales: content of glass, cans at most 8%
+// limit mixed: recovery of PET at most 1/10
+// limit screen: load at most 13
+// limit screen: load of glass, cans at most 5
+//
+// The exit code is 4 if a limit is missed.
 //
 data Options {
   file: cli.FileOrDash,  // the layout, or - for standard input

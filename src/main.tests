@@ -641,7 +641,12 @@ test "a rating of 0 allows no feed, and an idle machine doesn't tie with it" wit
 
 test "the help shows the format" with scenarios {
   with_tool(() => {
-    expect run_command("--help").stdout.contains("bin bales wants PET")
+    help = run_command("--help").stdout
+    expect help.contains("bin bales wants PET") and help.contains("wants glass, cans")
+
+    sample = help.split_text("\n\n").get(1) else panic("the help has a sample")
+    run = run_command("-", input: sample)
+    expect run.exit_code == 0 and run.stdout.count("\nmet ") == 6
   })
 }
 
