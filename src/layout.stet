@@ -166,11 +166,7 @@ fn number_stations(stations: [Station]) -> Numbers {
   claim is_index_of(result, stations)
 
   var numbers = Map<Text, Size>()
-  for number, station in stations {
-    invariant is_index_of(numbers, stations)
-
-    numbers[station.name] = number
-  }
+  for number, station in stations { numbers[station.name] = number }
 
   numbers
 }
@@ -250,9 +246,7 @@ fn read_limits(
   claim if succeeds { are_stated(result, lines, stations, materials.keys()) }
 
   var limits = List<Limit>()
-  for at, Line { number: line, statement } in lines {
-    invariant are_stated(limits, lines[..at], stations, materials.keys())
-
+  for Line { number: line, statement } in lines {
     :limit(written) = statement else continue
     station = find_station(numbers, written.name, line)
     if misfit(written, stations[station]) is some(message) { fail Mistake { line, message } }

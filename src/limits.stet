@@ -167,9 +167,7 @@ fn lowest(allowances: [Ratio?]) -> Ratio? {
   claim is_lowest(result, allowances)
 
   var least: Ratio? = none
-  for at, allowance in allowances {
-    invariant is_lowest(least, allowances[..at])
-
+  for allowance in allowances {
     feed = allowance else continue
     if least is some(earlier) and earlier.compare(feed) <= 0 { continue }
     proof ratio.order_is_transitive(feed, least else feed)

@@ -153,6 +153,11 @@ pub fn sum(ratios: [Ratio]) -> Ratio {
   for i, ratio in ratios {
     invariant total.is_exactly(exact_sum(ratios[..i].map(done => done.exact())))
 
+    // The first term is the whole sum so far.
+    prove if i == 0 {
+      exact_sum(ratios[..i + 1].map(done => done.exact())) == ratio.exact()
+    }
+
     // Many sums have just one term, and adding that to 0 would look for common factors again.
     total = if i == 0 { ratio } else { total.add(ratio) }
   }

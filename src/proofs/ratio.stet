@@ -80,8 +80,6 @@ proof fn zeroed_terms_add_nothing(terms: [Fraction], positions: [Size]) {
     before = zeroed_except(terms, earlier)
     term = terms.get(at) else Fraction { top: 0, bottom: 1 }
     zeroed_terms_add_nothing(terms, earlier)
-    prove terms_at(terms, positions)[..positions.size - 1] == terms_at(terms, earlier)
-    prove sum_at(terms, positions) == sum_at(terms, earlier).plus(term)
     prove every i in 0..terms.size { is_among(i, positions) == (i == at or is_among(i, earlier)) }
     if at < terms.size { one_term_restored(before, kept, at) } else { prove kept == before }
 
@@ -112,8 +110,6 @@ proof fn one_term_restored(these: [Fraction], those: [Fraction], at: Int) {
   if at < last {
     one_term_restored(these[..last], those[..last], at)
     prove these[last] == those[last]
-  } else {
-    prove these[..last] == those[..last]
   }
 }
 
@@ -173,8 +169,6 @@ pub proof fn shares_agree(part: Ratio, whole: Ratio, top: Fraction, bottom: Frac
     quotients_agree(part, whole, top, bottom)
     if share.is_exactly(top.over(bottom)) { over_one_in_either_form(share, top.over(bottom)) }
   }
-
-  quotients_agree(part, whole, top, bottom)
 }
 
 pub proof fn over_one_in_either_form(ratio: Ratio, value: Fraction) {

@@ -24,5 +24,7 @@ proof fn bin_holds_part_of_one_supply(tally: Tally, bin: Size) {
   claim ratio.is_part_of(tally.inflow(bin), tally.supplied())
 
   steady_flow_is_conserved(tally.network, tally.flows)
+
+  // One bin holds no more than all of them do.
   prove tally.network.inflow(tally.flows, bin) <= tally.network.binned(tally.flows)
 }
