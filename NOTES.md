@@ -22,6 +22,9 @@ None.
 11. Scaled to the highest feed, the line meets every load limit. Scaled to anything above its exact
     value, it misses one.
 12. Limits and wants never change a flow.
+13. A machine that's off sends all that enters it down its `rest` outlet, and every other machine
+    splits by its own fractions. The rules above are about the line as it then runs.
+14. A report begins by naming the machines that are off if, and only if, any are.
 
 ## Other rules
 - A closed loop that nothing reaches, such as one behind a fraction of 0 or a feed of 0, is accepted,
@@ -34,6 +37,11 @@ None.
 - A limit may come before the machine or bin that it names. A line such as `limit -> a: rest` is an
   outlet named `limit`.
 - A limit on a load of 0 never sets the highest feed, even if it's `at most 0`.
+- A machine's `rest` outlet is the one that takes the `rest`, whatever it's named.
+- The file is checked as it's written, before any name after `--off`. So a mistake in a machine's
+  fractions is refused even if it's off. Of several wrong names, the first that's given is reported.
+- Each `--off` takes the next argument as one name, even if it starts with a dash. It's matched like a
+  name in the file: capitals count, but invisible characters and how an accent was typed don't.
 - A half is rounded up. A trace is shown as `<0.001`, and nearly all as `>99.999%`. `--decimals` is
   from 0 to 255, and is 3 by default. The highest feed alone is rounded down, so 0.0009 is a trace.
 - Totals are added up before they're rounded, so printed figures may not add up in the last place.
