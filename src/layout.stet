@@ -5,7 +5,7 @@ import ./network { Kind, Network }
 import ./ratio { Fraction, Ratio, exact_sum }
 import ./syntax { Direction, Line, Measure, Mistake, Share }
 
-part layout_rules
+part layout_rules, switching
 
 // Everything is in the order of the file.
 pub type Layout {
@@ -20,7 +20,13 @@ pub type Layout {
   claim has_one_rest_each(@belts)
   claim differ_beyond_capitals(@materials.map(material => material.name))
 
-pub data Station { name: Text, kind: Kind, line: Int, wanted: Set<Size> = Set() }
+pub data Station {
+  name: Text,
+  kind: Kind,
+  line: Int,
+  wanted: Set<Size> = Set(),
+  is_off: Bool = false,
+}
 
 // A feed's belt has no outlet, and its share lists what arrives.
 pub data Belt { from: Size, outlet: Text?, to: Size, share: Share, line: Int }

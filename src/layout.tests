@@ -157,3 +157,54 @@ test "refuses a limit on what the layout doesn't have" {
   )
   expect complaint("machine m\nlimit {limit} at most 1\nx -> a: rest") == "5: {message}"
 }
+
+// n has an outlet that's named rest, but none that takes the rest.
+const two_machines = """
+  feed in -> m: PET 6, glass 2
+  machine m
+    again -> m: PET 25%
+    out   -> n: rest
+    fines -> a: glass 1
+  machine n
+    rest  -> a: PET 1/3
+    other -> b: PET 2/3, glass 1
+  bin a
+  bin b
+  """
+
+test "a machine that's off sends everything down its rest outlet, and the others are as before" {
+  var layout = read(two_machines)
+  layout.switch_off(["m"])
+  past_m: List<(Int, Int, Str)> = [(1, 1, "0"), (1, 2, "1"), (1, 3, "0")]
+  expect layout.stations.map(station => station.is_off) == [false, true, false, false, false]
+  expect layout.materials.map(material => material.network) == [
+    line_of(2, [(0, 1, "6")] + past_m + [(2, 3, "1/3"), (2, 4, "2/3")]),
+    line_of(2, [(0, 1, "2")] + past_m + [(2, 3, "0"), (2, 4, "1")]),
+  ]
+}
+
+test "only a machine with a rest outlet can be switched off, and a refusal changes nothing" {
+  (wrong, reason) = each(
+    ("M", Obstacle.unknown),
+    ("", Obstacle.unknown),
+    ("m,n", Obstacle.unknown),
+    ("out", Obstacle.unknown),
+    ("PET", Obstacle.unknown),
+    ("in", Obstacle.feed),
+    ("a", Obstacle.bin),
+    ("n", Obstacle.no_rest),
+  )
+  var layout = read(two_machines)
+  expect layout.switch_off(["m", wrong, "later"]) fails NotSwitchable { name, obstacle }
+    and name == wrong
+    and obstacle == reason
+  expect layout == read(two_machines)
+}
+
+test "a machine is switched off by its name, however that's typed" {
+  written = each("s\u{e9}p", "se\u{301}p", "s\u{e9}\u{200b}p")
+  typed = each("s\u{e9}p", "se\u{301}p", "s\u{e9}\u{200b}p")
+  var layout = read("feed in -> {written}: PET 1\nmachine {written}\nout -> a: rest\nbin a")
+  layout.switch_off([typed])
+  expect layout.stations[1].is_off
+}

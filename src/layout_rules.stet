@@ -3,6 +3,7 @@ part of layout
 
 // The network has the layout's stations and belts, under the same numbers. Each belt has the amount
 // of the material that it lists, or else the rest, and each machine passes on all that it gets.
+// The rest of a machine that's off is everything.
 pub spec fn is_network_of(
   network: Network,
   material: Str,
@@ -13,6 +14,8 @@ pub spec fn is_network_of(
     and network.belts.size == belts.size
     and (every b, belt in belts {
       network.belts[b].from == belt.from and network.belts[b].to == belt.to and match belt.share {
+        :listed(_) if stations[belt.from].is_off => network.belts[b].amount.equals(0, 1)
+        :rest if stations[belt.from].is_off => network.belts[b].amount.equals(1, 1)
         :listed(_) => network.belts[b].amount.is_exactly(listed(belt, material))
         :rest => if stations[belt.from].kind == :machine {
           network.belts[b].amount.is_exactly(unlisted(belts_from(belts, belt.from), material))

@@ -255,7 +255,7 @@ fn read_name(text: Str) -> Text {
 
 // Gives one spelling to text that differs only in invisible characters, or in how its accents were
 // typed. Marks that turn text around are kept, to be refused, since they do change how it looks.
-fn as_it_looks(text: Str) -> Text {
+pub fn as_it_looks(text: Str) -> Text {
   var visible = ""
   for c in text.chars {
     if not unicode.is_default_ignorable(c) or c.is_unsafe_to_print() { visible.push_char(c) }

@@ -1,0 +1,53 @@
+// Switches machines off, so that everything rides past them.
+part of layout
+
+// Why a name can't be switched off.
+pub table Obstacle | words: Str {
+  unknown          | "no machine has that name"
+  feed             | "it's a feed, not a machine"
+  bin              | "it's a bin, not a machine"
+  no_rest          | "it has no outlet that takes the rest"
+}
+
+pub data NotSwitchable { name: Text, obstacle: Obstacle }
+
+// The belts keep the shares that the file gives them. It's the networks that say how the line runs.
+pub fn Layout.switch_off(edit self, names: [Text]) {
+  if names.is_empty() { return }
+
+  for machine in find_switchable(@stations, @belts, names) { @stations[machine].is_off = true }
+  for edit material in @materials {
+    material.network = riding_past(material.network, @stations, @belts)
+  }
+}
+
+// Returns the numbers of the named machines, or fails at the first that can't be switched off.
+fn find_switchable(stations: [Station], belts: [Belt], names: [Text]) -> List<Size> {
+  numbers = number_stations(stations)
+  with_rest = Set.of(belts.filter(belt => belt.share is :rest).map(belt => belt.from))
+  var machines = List<Size>()
+  for name in names {
+    number = numbers.get(syntax.as_it_looks(name))
+      else fail NotSwitchable { name, obstacle: :unknown }
+    match stations[number].kind {
+      :feed => fail NotSwitchable { name, obstacle: :feed }
+      :bin => fail NotSwitchable { name, obstacle: :bin }
+      :machine if not with_rest.has(number) => fail NotSwitchable { name, obstacle: :no_rest }
+      :machine => machines.push(number)
+    }
+  }
+
+  machines
+}
+
+// The same network, except that each machine that's off sends everything down its rest outlet.
+fn riding_past(take running: Network, stations: [Station], belts: [Belt]) -> Network {
+  var changed = take running.belts
+  for b, belt in belts {
+    if stations[belt.from].is_off {
+      changed[b].amount = Ratio.whole(if belt.share is :rest { 1 } else { 0 })
+    }
+  }
+
+  Network { stations: running.stations, belts: changed }
+}
