@@ -1,4 +1,4 @@
-// sortline [--decimals N] FILE
+// sortline [--decimals N] [--off NAME]... FILE
 //
 // Reads a layout, and prints what it recovers. This is the only module that uses ports.
 import cli
@@ -28,11 +28,14 @@ import ./report
 // The exit code is 4 if a limit is missed.
 //
 data Options {
-  file: cli.FileOrDash,  // the layout, or - for standard input
-  decimals: u8 = 3,      // round the figures to N decimal places
+  file: cli.FileOrDash,    // the layout, or - for standard input
+  decimals: u8 = 3,        // round the figures to N decimal places
+  off: List<cli.AnyText>,  // send all that enters this machine down its rest outlet
 }
 
-Options is cli.Cli { file as "FILE", decimals as "-d --decimals N" }
+Options is cli.Cli {
+  file as "FILE", decimals as "-d --decimals N", off as "--off NAME"
+}
 
 table Failure  | exit_code: u8 {
   trapped      | 1
@@ -59,9 +62,13 @@ fn main() -> u8 {
     return complain(:bad_input, "{e}")
   }
 
-  design = layout.read(file) catch mistake {
+  var design = layout.read(file) catch mistake {
     place = mistake.line.map(line => "line {line}: ") else ""
     return complain(:bad_input, "{place}{mistake.message}")
+  }
+
+  design.switch_off(options.off.map(name => name.text())) catch refused {
+    return complain(:bad_input, "can't switch off {refused.name}: {refused.obstacle.words}")
   }
 
   tallies = plant.simulate(design) catch unsettled {

@@ -21,12 +21,19 @@ pub fn results(layout: Layout, tallies: [Tally], verdicts: [Verdict], decimals: 
     machine_table(layout, tallies, decimals),
     balance_table(layout, tallies, decimals),
   ]
+  if switched_off_line(layout) is some(line) { sections.insert(0, line) }
   if not verdicts.is_empty() { sections.push(limit_table(layout, verdicts, decimals)) }
   if verdicts.any(verdict => verdict.limit.measure == :load) {
     sections.push(highest_feed_line(layout, tallies, verdicts, decimals))
   }
 
   sections.join("\n")
+}
+
+// It's none if every machine is running.
+fn switched_off_line(layout: Layout) -> Text? {
+  machines = layout.stations.filter(station => station.is_off).map(station => station.name)
+  if machines.is_empty() { none } else { "Switched off: {machines.join(", ")}\n" }
 }
 
 fn yield_table(layout: Layout, tallies: [Tally], decimals: u8) -> Text {
