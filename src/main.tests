@@ -996,9 +996,20 @@ test "the command agrees with following a batch through the plant" (design: Desi
 
 test "every cell and every refusal agrees with an exact model" (plant: Plant, decimals: Decimals)
     with scenarios {
+  compare_with_model(Plant { ..plant, off: [none, none, none] }, decimals)
+}
+
+test "with machines off, every cell and every refusal agrees with the model" (
+  plant: Plant,
+  decimals: Decimals,
+) with scenarios {
+  compare_with_model(plant, decimals)
+}
+
+fn compare_with_model(plant: Plant, decimals: Decimals) {
   loops = plant.traps()
   with_tool(() => {
-    run = run_command("-d {decimals} -", input: plant.file())
+    run = run_command("{plant.options()}-d {decimals} -", input: plant.file())
     if loops.is_empty() {
       expected = plant.report(decimals)
       is_missed = expected.any(line => line.starts_with("MISSED"))

@@ -42,12 +42,14 @@ pub type Measure =
 pub data Limit { subject: Subject, measure: Measure, is_floor: Bool, bound: Pick }
 
 // `seed` shuffles the stations in the file, and scatters the limits among its lines.
+// `off` has the machines that the command line names, in its order, and may repeat one.
 pub data Plant {
   wants: [Listing?; 3],
   machines: [Machine; 3],
   feeds: [Feed; 2],
   limits: List<Limit>,
   seed: u16,
+  off: [Subject?; 3],
 }
 
 fn Limit.is_load(self) -> Bool { @measure is :load | :load_of(_) }
@@ -114,7 +116,19 @@ fn Plant.belts_from(self, from: Int) -> List<Belt> {
   if machine.is_rest_first { [rest, picked] } else { [picked, rest] }
 }
 
-fn Plant.belts(self) -> List<Belt> { @stations().flat_map(station => @belts_from(station)) }
+fn Plant.is_off(self, station: Int) -> Bool { @off.any(named => named == station - 3) }
+
+// The belts as the line runs, where `belts_from` has them as they're written.
+fn Plant.belts(self) -> List<Belt> {
+  @stations().flat_map(station => @belts_from(station)).map(belt => {
+    if not @is_off(belt.from) { return belt }
+    Belt { ..belt, thousandths: if belt.outlet == "left" { [1000, 1000] } else { [0, 0] } }
+  })
+}
+
+pub fn Plant.options(self) -> Text {
+  @off.filter_map(named => named.map(machine => "--off {names[3 + machine]} ")).join("")
+}
 
 pub fn Plant.file(self) -> Text {
   var lines = @file_without_limits().lines().map(line => "{line}\n"), rng = random.new(u64(@seed))
@@ -260,7 +274,9 @@ pub fn Plant.report(self, decimals: Int) -> List<Text> {
   machines = @stations().filter(station => is_machine(station))
   supply = flows.carried(belt => is_feed(belt.from))
 
-  var lines: List<Text> = ["YIELD", "Bin Wants Per hour Purity Recovery"]
+  off = machines.filter(machine => @is_off(machine)).map(machine => names[machine])
+  var lines: List<Text> = if off.is_empty() { [] } else { ["Switched off: {off.join(", ")}", ""] }
+  lines.append(["YIELD", "Bin Wants Per hour Purity Recovery"])
   for bin in bins {
     held = flows.carried(belt => belt.to == bin)
     whole = held[0] + held[1]
