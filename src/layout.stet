@@ -5,7 +5,7 @@ import ./network { Kind, Network }
 import ./ratio { Fraction, Ratio, exact_sum }
 import ./syntax { Direction, Line, Measure, Mistake, Share }
 
-part layout_rules, switching
+part layout_rules, switching, proofs/switching
 
 // Everything is in the order of the file.
 pub type Layout {
@@ -17,7 +17,10 @@ pub type Layout {
   claim every material in @materials {
     is_network_of(material.network, material.name, @stations, @belts)
   }
-  claim has_one_rest_each(@belts)
+  claim has_one_rest_each(@belts), have_own_names(@stations)
+  claim every number, station in @stations {
+    if station.is_off { is_switchable(@stations, @belts, number) }
+  }
   claim differ_beyond_capitals(@materials.map(material => material.name))
 
 pub data Station {
@@ -50,6 +53,7 @@ pub fn read(file: [u8]) -> Layout {
     if succeeds { result.is_described_by(lines) }
   }
 
+  claim if succeeds { are_all_on(result.stations) }
   claim if syntax.read(file) fails Mistake(_) { fails }
 
   lines = syntax.read(file)
@@ -138,7 +142,7 @@ fn find_materials(materials: Numbers, names: Set<Text>, line: Int) -> Set<Size> 
 fn read_stations(lines: [Line], materials: Numbers) -> List<Station> {
   proved require is_numbered_in_order(materials)
   claim if succeeds {
-    are_declared(result, lines, materials.keys()) and have_own_names(result)
+    are_declared(result, lines, materials.keys()) and have_own_names(result) and are_all_on(result)
   }
 
   var stations = List<Station>(), first_lines = Map<Text, Int>()
@@ -169,7 +173,7 @@ fn read_stations(lines: [Line], materials: Numbers) -> List<Station> {
 }
 
 fn number_stations(stations: [Station]) -> Numbers {
-  claim is_index_of(result, stations)
+  claim is_index_of(result, stations), every station in stations { result.has(station.name) }
 
   var numbers = Map<Text, Size>()
   for number, station in stations { numbers[station.name] = number }
@@ -312,7 +316,7 @@ fn belts_by_station(stations: [Station], belts: [Belt]) -> List<List<Belt>> {
 }
 
 fn network_of(material: Str, stations: [Station], belts: [Belt], outlets: [List<Belt>]) -> Network {
-  proved require is_grouped(outlets, belts, stations.size)
+  proved require is_grouped(outlets, belts, stations.size), are_all_on(stations)
   claim if succeeds { is_network_of(result, material, stations, belts) }
 
   var rests = List<Ratio>()

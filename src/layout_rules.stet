@@ -48,6 +48,23 @@ pub spec fn is_all_taken(outlets: [Belt], material: Str) -> Bool {
   left == 0 or (left > 0 and any outlet in outlets { outlet.share is :rest })
 }
 
+pub spec fn are_all_on(stations: [Station]) -> Bool {
+  every station in stations { not station.is_off }
+}
+
+// Only a machine with a rest outlet can be off.
+pub spec fn is_switchable(stations: [Station], belts: [Belt], number: Int) -> Bool {
+  stations.get(number) is some(station)
+    and station.kind == :machine
+    and any belt in belts { belt.from == number and belt.share is :rest }
+}
+
+pub spec fn names_switchable(name: Str, stations: [Station], belts: [Belt]) -> Bool {
+  any number, station in stations {
+    station.name == name and is_switchable(stations, belts, number)
+  }
+}
+
 pub spec fn has_one_rest_each(belts: [Belt]) -> Bool {
   every b, belt in belts {
     every earlier in belts[..b] {

@@ -8,6 +8,7 @@ import ./layout
 import ./limits
 import ./plant
 import ./report
+import ./syntax
 
 // Predicts what a recycling sorting line recovers. A layout has lines like these:
 //
@@ -54,6 +55,15 @@ fn main() -> u8 {
   claim every plant.simulate(simulated) returned flow {
     if result == 0 or result == 4 {
       (result == 0) == every limit in simulated.limits { limits.meets(simulated, flow, limit) }
+    }
+  }
+
+  // The line that's run has just the machines off that the command line names.
+  claim before plant.simulate(simulated) {
+    every cli.read<Options>(_) returned given {
+      every station in simulated.stations {
+        station.is_off == any name in given.off { syntax.as_it_looks(name.text()) == station.name }
+      }
     }
   }
 

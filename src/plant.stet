@@ -30,6 +30,18 @@ pub fn simulate(layout: Layout) -> List<Tally> {
       and every m, tally in result { tally.network == layout.materials[m].network }
   }
 
+  // All that enters a machine that's off leaves by its rest outlet, and nothing by any other.
+  claim if succeeds {
+    every tally in result {
+      every b, belt in layout.belts {
+        if layout.stations[belt.from].is_off {
+          tally.flows.parts[b].value()
+            == if belt.share is :rest { tally.network.inflow(tally.flows, belt.from) } else { 0 }
+        }
+      }
+    }
+  }
+
   // A refusal names every material that's trapped, and nothing but its traps.
   claim if fails Unsettled(refusal) {
     (every named in refusal.traps { named.is_in(layout) })
