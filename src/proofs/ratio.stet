@@ -80,6 +80,8 @@ proof fn zeroed_terms_add_nothing(terms: [Fraction], positions: [Size]) {
     before = zeroed_except(terms, earlier)
     term = terms.get(at) else Fraction { top: 0, bottom: 1 }
     zeroed_terms_add_nothing(terms, earlier)
+
+    // The last position keeps one more term, and changes no other.
     prove every i in 0..terms.size { is_among(i, positions) == (i == at or is_among(i, earlier)) }
     if at < terms.size { one_term_restored(before, kept, at) } else { prove kept == before }
 
@@ -166,6 +168,7 @@ pub proof fn shares_agree(part: Ratio, whole: Ratio, top: Fraction, bottom: Frac
           == bottom.minus(top).top.sign()
     }
   } by {
+    // The share is the same number in either form, so it's on the same side of 1.
     quotients_agree(part, whole, top, bottom)
     if share.is_exactly(top.over(bottom)) { over_one_in_either_form(share, top.over(bottom)) }
   }
