@@ -35,6 +35,13 @@ grep -Eq '^m1 +[0-9]{955}\.[0-9]{3} ' out
 [ "$(grep -c '^met ' out)" = 10000 ]
 grep -q '^Highest feed: 1\.666 per hour, set by m1, m2, .*, m9999, m10000$' out
 
+# With every machine off, nothing goes forward, so it all rides back from the far end.
+row 10000 1/2 near far | sed 's/infeed -> m1:/infeed -> m10000:/' |
+  "$PROGRAM" $(awk 'BEGIN { for (i = 10000; i >= 1; i--) print "--off m" i }') - > out
+head -n 1 out | grep -q '^Switched off: m1, m2, .*, m9999, m10000$'
+grep -Eq '^near +PET +1\.000 +100\.000% +100\.000%$' out
+[ "$(grep -Ec '^m[0-9]+ +on +[a-z0-9]+ +0 +0$' out)" = 10000 ]
+
 # A bin wants 50,000 of the 100,000 materials that it gets.
 awk 'BEGIN {
   printf "feed infeed -> bales: m1 1"
