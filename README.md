@@ -8,6 +8,7 @@ that drains very slowly gets the right answer, and one that never drains is refu
     stet build -o tmp/sortline
     tmp/sortline examples/containers.line
     tmp/sortline --decimals 6 - < examples/containers.line
+    tmp/sortline --off eddy --off optical examples/containers.line
 
 The first report begins like this. Tables of the belts, the machines' loads and the balance of each
 material follow.
@@ -91,6 +92,21 @@ every load limit, with all the feeds scaled by one factor. Bins' limits play no 
 down, so that it's safe to run at. Machines that tie are all named, and if every limited load is 0,
 it's `no limit`.
 
+## Switching a machine off
+`--off NAME` shows the line with that machine switched off, and may be given several times. A machine
+that's off sorts nothing: all that enters it leaves by the outlet that takes the `rest`, and its other
+outlets carry 0. It still has a load. Every figure and verdict, and the highest feed, is for the line
+as it then runs. The report begins by naming those machines, in the order of the file:
+
+    Switched off: eddy, optical
+
+    YIELD
+    Bin      Wants  Per hour   Purity  Recovery
+    bales    PET           0        -        0%
+
+It's a mistake if NAME is unknown, is a feed or a bin, or is a machine with no `rest` outlet. If
+switching machines off leaves a material in a loop with no way out, that's refused like any other.
+
 ## Refusals
 If a material reaches a loop that it can never leave, there's no report, and each such loop is named:
 
@@ -125,8 +141,9 @@ program would stop with a panic.
 | About | What's proved | Where the proof stops |
 |-|-|-|
 | Numbers | A number, a fraction or a percentage is read as just what its digits say. Adding, subtracting, multiplying and dividing are exact at any size. | Lowest terms are only tested. The `big` library's own claims are assumed. |
-| The layout | An accepted layout has the stations, belts, materials, wanted materials and limits that its lines give, and each limit is on a machine or a bin that has its measure. Each material's network has those stations and belts, with the amounts that are listed, or the rest, whatever the wants and limits are. Each machine's fractions add up to 1. No two of its materials differ only in capitals, by Unicode's default rules, and no outlet is named `feed`. | Splitting the file into lines, finding their comments, and reading each into its names, lists, measure and direction, is only tested. So are the materials' order, the Turkish capitals of `i` and `ı`, that a valid layout is accepted, and the line and wording of a mistake. |
+| The layout | An accepted layout has the stations, belts, materials, wanted materials and limits that its lines give, and each limit is on a machine or a bin that has its measure. Each material's network has those stations and belts, with the amounts that are listed, or the rest, whatever the wants and limits are (for a machine that's off, see below). Each machine's fractions add up to 1. No two of its materials differ only in capitals, by Unicode's default rules, and no outlet is named `feed`. | Splitting the file into lines, finding their comments, and reading each into its names, lists, measure and direction, is only tested. So are the materials' order, the Turkish capitals of `i` and `ı`, that a valid layout is accepted, and the line and wording of a mistake. |
 | The flow | No answer skips the checks above, and each material's flow is checked against its own network. In a flow that passes, what enters the plant equals what leaves it. | That the checks always pass is only tested. So is that a closed loop which nothing reaches is shown as empty. |
+| Machines that are off | The line that's run has just the machines off that `--off` names. Names are accepted if, and only if, each is a machine with a `rest` outlet. All that enters a machine that's off leaves by that outlet, and nothing by any other. Every other machine keeps its own fractions, and the feeds, wants and limits don't change. | Matching a name that's typed in another way is only tested. So are the `Switched off` line, and a refusal's message and exit code. |
 | Traps | Given those checks, a layout is refused as trapping if, and only if, it traps a material, and the refusal lists every such material. A network with a trap has no steady flow, so none is refused that could have settled. | If one material has several traps, that all of them are listed is only tested. So are the message and the exit code. |
 | Yields | The amounts on a belt and into a machine or a bin, and the totals in and out, are those of the checked flow. Purity, or content, is the sum of the listed materials over all that the bin holds, and is 100% only if it holds nothing else. Recovery is that sum over their combined supply. Neither is ever above 100%. For a bin that wants something, purity is missing only if the bin is empty, and recovery only if that supply is 0. | Which figure goes in which cell of the report, and which are added up for a Total, is only tested. |
 | Limits | A limit is judged as met if, and only if, its exact figure exists and satisfies it. Once a layout has been run, exit code 0 means that all its limits are met, and 4 that one isn't. | The rows of LIMITS, including the word that's printed for a verdict, are only tested. So are the other exit codes. |
@@ -135,8 +152,8 @@ program would stop with a panic.
 
 **The tests** compare every cell of the report, and every trap that's named, with an exact model that
 shares no code with the program (src/model.tests). Its plants have two materials, two feeds, three
-machines, three bins and limits of every kind, in any order. Other tests compare the solver with a
-plant that's simply left running, and try plants whose answers are known, with up to 100,000
-materials or 10,000 machines.
+machines, three bins and limits of every kind, in any order, with any of the machines off. Other tests
+compare the solver with a plant that's simply left running, and try plants whose answers are known,
+with up to 100,000 materials or 10,000 machines.
 The reader is tested on every kind of line break, on a `#` at every position of a line, and on names
 that are typed in several ways or with other capitals.
