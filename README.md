@@ -133,22 +133,47 @@ adds up every material, so with 100,000 materials, 200 of those take 5 seconds.
 - Each machine of that loop leads to every other. So it's one loop, and has no machine that only
   leads into it.
 
-The solver and the search for loops aren't proved. If an answer of theirs failed its check, the
-program would stop with a panic.
+Working out the flows and searching for loops aren't proved. If an answer failed its check, the
+program would stop with a panic, and print no report. That this never happens is only tested.
 
-**Proved,** for every run that doesn't panic:
+**Proved,** for every run that doesn't panic. The proofs take the `big` library's arithmetic on trust.
+- **Numbers.** A number, a fraction or a percentage is read as just what its digits say. Arithmetic
+  is exact at any size.
+- **The layout.** An accepted layout has just the feeds, machines, outlets, bins, wants and limits
+  that were read from its lines. Each material is run with its own amounts and fractions, whatever
+  the wants and limits are. Each machine's fractions add up to 1, and each limit is on a machine or
+  a bin that has its measure. No outlet is named `feed`, and no two materials differ only in capitals
+  (Turkish `ı` and `İ` are only tested).
+- **The flow.** No flow skips the checks above. For each material, what enters the plant equals what
+  leaves it. That a closed loop which nothing reaches is shown as empty is only tested.
+- **Traps.** Given the checks above, a layout is refused as trapping if, and only if, it traps a
+  material, and such a layout could never have settled. Every trapped material is listed, with a loop
+  that traps it. That all of its loops are listed is only tested.
+- **Machines that are off.** Just the machines that `--off` names are off. Only a machine with a
+  `rest` outlet can be off, and any such machine can. All that enters it leaves by that outlet. Every
+  other machine keeps its own fractions, and the feeds, wants and limits don't change. That a wrong
+  name stops the run is only tested.
+- **Yields.** The amounts on belts, into machines and bins, and in and out of the plant are those of
+  the checked flow. Purity, content and recovery are as defined above, and never over 100%. Purity
+  is 100% only if the bin holds nothing else. For a bin that wants something, purity is missing only
+  if it's empty, and recovery only if none of what it wants is supplied.
+- **Limits.** A limit is met if, and only if, its exact figure exists and satisfies it. Once a layout
+  has been run, exit code 0 means that all its limits are met, and 4 that one isn't.
+- **The highest feed.** If loads grow in proportion to the supply, every load limit is met at the
+  highest feed, and one is missed at anything above it. The machines that set it are just those
+  that it fills to a limit, once each and in order. There's no limit if, and only if, every limited
+  load is 0. That loads do grow in proportion is only tested, and so is adding up today's supply.
+- **Rounding.** A figure is its exact value, rounded once. A trace is never written as nothing, and
+  nearly all is never written as 100%.
 
-| About | What's proved | Where the proof stops |
-|-|-|-|
-| Numbers | A number, a fraction or a percentage is read as just what its digits say. Adding, subtracting, multiplying and dividing are exact at any size. | Lowest terms are only tested. The `big` library's own claims are assumed. |
-| The layout | An accepted layout has the stations, belts, materials, wanted materials and limits that its lines give, and each limit is on a machine or a bin that has its measure. Each material's network has those stations and belts, with the amounts that are listed, or the rest, whatever the wants and limits are (for a machine that's off, see below). Each machine's fractions add up to 1. No two of its materials differ only in capitals, by Unicode's default rules, and no outlet is named `feed`. | Splitting the file into lines, finding their comments, and reading each into its names, lists, measure and direction, is only tested. So are the materials' order, the Turkish capitals of `i` and `ı`, that a valid layout is accepted, and the line and wording of a mistake. |
-| The flow | No answer skips the checks above, and each material's flow is checked against its own network. In a flow that passes, what enters the plant equals what leaves it. | That the checks always pass is only tested. So is that a closed loop which nothing reaches is shown as empty. |
-| Machines that are off | The line that's run has just the machines off that `--off` names. Names are accepted if, and only if, each is a machine with a `rest` outlet. All that enters a machine that's off leaves by that outlet, and nothing by any other. Every other machine keeps its own fractions, and the feeds, wants and limits don't change. | Matching a name that's typed in another way is only tested. So are the `Switched off` line, and a refusal's message and exit code. |
-| Traps | Given those checks, a layout is refused as trapping if, and only if, it traps a material, and the refusal lists every such material. A network with a trap has no steady flow, so none is refused that could have settled. | If one material has several traps, that all of them are listed is only tested. So are the message and the exit code. |
-| Yields | The amounts on a belt and into a machine or a bin, and the totals in and out, are those of the checked flow. Purity, or content, is the sum of the listed materials over all that the bin holds, and is 100% only if it holds nothing else. Recovery is that sum over their combined supply. Neither is ever above 100%. For a bin that wants something, purity is missing only if the bin is empty, and recovery only if that supply is 0. | Which figure goes in which cell of the report, and which are added up for a Total, is only tested. |
-| Limits | A limit is judged as met if, and only if, its exact figure exists and satisfies it. Once a layout has been run, exit code 0 means that all its limits are met, and 4 that one isn't. | The rows of LIMITS, including the word that's printed for a verdict, are only tested. So are the other exit codes. |
-| The highest feed | With each load scaled in proportion to the supply, every load limit is met at the highest feed, and one is missed at anything above it. Just the machines that are then at a limit on a load above 0 are named, once each and in order. There's no limit if, and only if, every limited load is 0. | That loads really scale with the feeds is only tested, by running a line again at its highest feed and just above. So are adding up today's supply, and when and how the line is printed. |
-| Figures | A figure reads back as the exact value, rounded once to the nearest (or down, for the highest feed), or is marked `<` or `>`. A trace is never written as nothing, and nearly all is never written as 100%. | Lining them up in columns and printing them is only tested. |
+**Only tested,** for all of those rules:
+- **Reading the file:** finding its lines and comments, picking out each line's words and numbers,
+  matching names that are typed in different ways (after `--off` too), and accepting every valid
+  layout.
+- **Putting the report together:** which figure, verdict or name goes where, the Total column, the
+  order of the materials, and the `Switched off` and `Highest feed` lines. So is choosing the right
+  rounding for each figure: `--decimals` places, and downward for the highest feed.
+- **Refusals:** their wording and line numbers, and every exit code but 0 and 4.
 
 **The tests** compare every cell of the report, and every trap that's named, with an exact model that
 shares no code with the program (src/model.tests). Its plants have two materials, two feeds, three
