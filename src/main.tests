@@ -370,6 +370,77 @@ test "a missed limit still gets the whole report, and exits with 4" with scenari
   })
 }
 
+// The bale is 10% film, so it would meet a limit of 100% or 50% where 1% or 0.5% was meant.
+test "a limit whose % is forgotten doesn't pass a bad bale" with scenarios {
+  (lines, line, number) = each(
+    ("bin bales wants PET", 3, "1"),
+    ("limit bales: purity at least 90%\nbin bales wants PET", 4, "0.5"),
+  )
+  file =
+    "feed tip -> bales: PET 9, film 1\n{lines}\nlimit bales: content of film at most {number}\n"
+  advice = "write a percentage, with its %, or a fraction such as 1/20"
+  with_tool(() => {
+    expect run_command("-", input: file)
+      == refusal(line, "'{number}' isn't a share from 0% to 100%; {advice}")
+  })
+}
+
+test "a bin's limit may be a percentage, a fraction or zero, and a load's needs no %"
+    with scenarios {
+  file = """
+    feed tip -> screen: PET 9, film 1, glass 0
+    machine screen
+      overs -> bales: PET 1, film 0.5
+      unders -> residue: rest
+    bin bales wants PET
+    bin residue
+    limit bales: content of film at most 0.5%
+    limit bales: purity at least 18/19
+    limit bales: content of glass at most 0
+    limit residue: recovery of PET at most 0.0
+    limit screen: load of film at most 1
+    limit screen: load at most 12.5
+    """
+  stdout = """
+    YIELD
+    Bin      Wants  Per hour   Purity  Recovery
+    bales    PET       9.500  94.737%  100.000%
+    residue  -         0.500        -         -
+
+    BELTS, per hour
+    From    Outlet  To         PET   film  glass   Total
+    tip     -       screen   9.000  1.000      0  10.000
+    screen  overs   bales    9.000  0.500      0   9.500
+    screen  unders  residue      0  0.500      0   0.500
+
+    MACHINE LOADS, per hour, counting every pass
+    Machine    PET   film  glass   Total
+    screen   9.000  1.000      0  10.000
+
+    BALANCE, per hour
+    Bin          PET   film  glass   Total
+    bales      9.000  0.500      0   9.500
+    residue        0  0.500      0   0.500
+    Total out  9.000  1.000      0  10.000
+    Total in   9.000  1.000      0  10.000
+
+    LIMITS
+    Verdict  Name     Measure           Must be     Limit   Actual
+    MISSED   bales    content of film   at most    0.500%   5.263%
+    met      bales    purity            at least  94.737%  94.737%
+    met      bales    content of glass  at most        0%       0%
+    met      residue  recovery of PET   at most        0%       0%
+    met      screen   load of film      at most     1.000    1.000
+    met      screen   load              at most    12.500   10.000
+
+    Highest feed: 10.000 per hour, set by screen
+
+    """
+  with_tool(() => {
+    expect run_command("-", input: file) == CommandResult { exit_code: 4, stdout }
+  })
+}
+
 // The bales are exactly 80% pure, and the screen's load is exactly 30.
 test "exact values decide a verdict, whatever the decimals" with scenarios {
   (limit, exit_code) = each(
