@@ -160,6 +160,13 @@ fn read_list(list: Str, quantity: Quantity) -> Map<Text, Ratio> {
 
 // The direction and the number are found from the end, since a material may be named `at`.
 fn read_limit(text: Str) -> Limit {
+  // A bin's limit is zero, or else its number says what it's out of.
+  claim if succeeds and result.measure != :load and not result.bound.is_zero() {
+    text.cut(':') is (_, some(terms))
+      and unicode.words(terms).last() is some(last)
+      and (last.ends_with("%") or last.has('/'))
+  }
+
   (head, some(tail)) = text.cut(':') else fail expected(limit_form)
   [_, name] = unicode.words(head) else fail expected(limit_form)
   words = unicode.words(tail)

@@ -312,3 +312,31 @@ test "refuses a limit's bad direction, list or number" {
   bound = each("95", "100.1%", "-1", "0,5", "1/0")
   expect complaint("limit a: {share} at most {bound}").starts_with("'{bound}' isn't a fraction")
 }
+
+type Thousandths = Int where 0 <= it <= 1000
+
+fn with_places(units: Int, places: Int) -> Text {
+  "{units / Int.pow(10, places)}.{(units % Int.pow(10, places)).zero_pad(places)}"
+}
+
+test "a bin's limit is the share that she meant, or she's told to write its %" (
+  meant: Thousandths,
+) {
+  measure = each("purity", "recovery", "content of PET", "recovery of PET")
+  start = "limit a: {measure} {each(Direction.all).words}"
+  (percent, decimal) = (with_places(meant, 1), with_places(meant, 3))
+  unmarked = [percent, percent.trim_suffix("0"), percent.trim_suffix(".0"), decimal, decimal[1..]]
+  for written in ["{percent}%", "{meant}/1000", "{meant}/10%"] {
+    expect statements("{start} {written}") is [:limit(stated)] and stated.bound == number(decimal)
+  }
+
+  // A % or a / elsewhere on the line is no part of the number.
+  comment = each("", " # 1/2 or 50%")
+  for written in unmarked {
+    if number(written).is_zero() {
+      expect statements("{start} {written}{comment}") is [:limit(stated)] and stated.bound.is_zero()
+    } else {
+      expect complaint("{start} {written}{comment}").contains("write a percentage, with its %")
+    }
+  }
+}
