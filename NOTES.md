@@ -25,6 +25,7 @@ None.
 13. A machine that's off sends all that enters it down its `rest` outlet, and every other machine
     splits by its own fractions. The rules above are about the line as it then runs.
 14. A report begins by naming the machines that are off if, and only if, any are.
+15. No bin is judged against a limit, other than zero, that has neither a `%` nor a `/`.
 
 ## Other rules
 - A closed loop that nothing reaches, such as one behind a fraction of 0 or a feed of 0, is accepted,
@@ -48,7 +49,8 @@ None.
 - An empty bin has no purity, and materials with no supply between them have no recovery. Both are
   shown as `-`.
 - A number is written as `12`, `0.25`, `.25`, `12.` or `1/3`, with any number of digits, and with no
-  sign or exponent. Only a fraction may end in `%`.
+  sign or exponent. Only an outlet's fraction or a bin's limit may end in `%`, and neither may be
+  above 100%.
 - A line ends at LF or CR LF. Any other line break (a lone CR, VT, FF, U+0085, U+2028 or U+2029) is
   a mistake if the line has text on both sides of it, even in a comment.
 - A comment may be in any encoding. The rest of the file is UTF-8.

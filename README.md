@@ -67,8 +67,9 @@ even among a machine's outlets. Each is judged alone, so they may repeat or cont
 | a machine | `load` | all that enters it per hour, counting every pass |
 | a machine | `load of film, trash` | the same, of just those materials |
 
-A bin's number is written like an outlet's fraction, and a machine's like a feed's amount. A load
-takes only `at most`. Add these lines to the layout above:
+A bin's number has to end in `%`, be written with a `/`, or be zero, as in `0.5%`, `1/20` and `0`. So
+`1`, `0.5` and `95` are mistakes, since a `%` may have been forgotten. A machine's number is written
+like a feed's amount, and a load takes only `at most`. Add these lines to the layout above:
 
     limit bales: purity at least 80%
     limit residue: content of PET at most 1/20

@@ -155,7 +155,7 @@ test "refuses a limit on what the layout doesn't have" {
     ("b: purity", "b wants nothing, so it has no purity"),
     ("b: recovery", "b wants nothing, so it has no recovery"),
   )
-  expect complaint("machine m\nlimit {limit} at most 1\nx -> a: rest") == "5: {message}"
+  expect complaint("machine m\nlimit {limit} at most 1/2\nx -> a: rest") == "5: {message}"
 }
 
 // n has an outlet that's named rest, but none that takes the rest.

@@ -20,7 +20,7 @@ import ./syntax
 // bin bales wants PET
 // bin mixed wants glass, cans
 // limit bales: purity at least 90%
-// limit bales: recovery at least 0.9
+// limit bales: recovery at least 90%
 // limit bales: content of glass, cans at most 8%
 // limit mixed: recovery of PET at most 1/10
 // limit screen: load at most 13

@@ -46,6 +46,11 @@ fn refusal(line: Int, message: Str) -> CommandResult {
   CommandResult { exit_code: 2, stderr: "sortline: line {line}: {message}\n" }
 }
 
+fn bad_share(line: Int, number: Str) -> CommandResult {
+  advice = "write a percentage, with its %, or a fraction such as 1/20"
+  refusal(line, "'{number}' isn't a share from 0% to 100%; {advice}")
+}
+
 fn with_tool(scene: fn()) {
   scenarios.run(main, autostart: false, files: [("line.txt", small_line)], scene)
 }
@@ -331,7 +336,7 @@ test "a missed limit still gets the whole report, and exits with 4" with scenari
     bin residue
     limit paper: recovery at least 66.7%
     limit paper: content of trash, film at most 4%
-    limit paper: recovery of news at least 0.7
+    limit paper: recovery of news at least 70%
     limit residue: content of news,OCC at most 1/2
     """
   stdout = """
@@ -367,6 +372,8 @@ test "a missed limit still gets the whole report, and exits with 4" with scenari
     """
   with_tool(() => {
     expect run_command("--decimals 1 -", input: file) == CommandResult { exit_code: 4, stdout }
+    expect run_command("--decimals 1 -", input: file.replace("least 70%", "least 0.7"))
+      == bad_share(9, "0.7")
   })
 }
 
@@ -378,10 +385,8 @@ test "a limit whose % is forgotten doesn't pass a bad bale" with scenarios {
   )
   file =
     "feed tip -> bales: PET 9, film 1\n{lines}\nlimit bales: content of film at most {number}\n"
-  advice = "write a percentage, with its %, or a fraction such as 1/20"
   with_tool(() => {
-    expect run_command("-", input: file)
-      == refusal(line, "'{number}' isn't a share from 0% to 100%; {advice}")
+    expect run_command("-", input: file) == bad_share(line, number)
   })
 }
 

@@ -62,6 +62,12 @@ fn Limit.thousandths(self) -> Int {
   if @is_load() { rates[@bound] } else { fractions[@bound] }
 }
 
+// Unless it's zero, a bin's limit needs a % or a /.
+fn Limit.number(self) -> Text {
+  if @is_load() or @thousandths() == 0 { return with_point(@thousandths(), 3) }
+  if @bound % 2 == 0 { "{with_point(@thousandths(), 1)}%" } else { "{@thousandths()}/1000" }
+}
+
 fn Limit.direction(self) -> Str {
   if @is_floor and not @is_load() { "at least" } else { "at most" }
 }
@@ -135,7 +141,7 @@ pub fn Plant.file(self) -> Text {
   limits = @valid_limits()
   places = limits.map(_ => rng.below(lines.size + 1)).sorted()
   for i, limit in limits {
-    terms = "{limit.measure.words(", ")} {limit.direction()} {with_point(limit.thousandths(), 3)}"
+    terms = "{limit.measure.words(", ")} {limit.direction()} {limit.number()}"
     lines.insert(places[i] + i, "limit {names[limit.station()]}: {terms}\n")
   }
 

@@ -40,6 +40,7 @@ type Problem { message: Text }
 table Quantity | description: Str {
   rate         | "an amount per hour, such as 2.5"
   fraction     | "a fraction from 0 to 1, such as 0.25, 25% or 1/4"
+  bin_limit    | "a share from 0% to 100%; write a percentage, with its %, or a fraction such as 1/20"
 }
 
 const byte_order_mark = "\u{feff}"
@@ -181,7 +182,7 @@ fn read_limit(text: Str) -> Limit {
     fail Problem { message: "a load takes only 'at most'" }
   }
 
-  quantity: Quantity = if measure == :load { :rate } else { :fraction }
+  quantity: Quantity = if measure == :load { :rate } else { :bin_limit }
   bound = read_number(number, quantity) else fail bad_number(number, quantity)
   Limit { name: read_name(name), measure, materials, direction, bound }
 }
@@ -218,7 +219,8 @@ fn bad_number(text: Str, quantity: Quantity) -> Problem {
   Problem { message: "'{text}' isn't {quantity.description}" }
 }
 
-// The number that a text stands for. Only a fraction may end in %, and none is more than 1.
+// The number that a text stands for. All but a rate may end in %, and are at most 1. A bin's limit
+// with no % or / could be a percentage whose % was forgotten, so it has to be zero.
 spec fn written_number(text: Str, quantity: Quantity) -> Fraction? {
   if quantity == :rate { return ratio.written(text) }
   fraction = if text.ends_with("%") {
@@ -227,6 +229,8 @@ spec fn written_number(text: Str, quantity: Quantity) -> Fraction? {
     try ratio.written(text)
   }
 
+  is_marked = text.ends_with("%") or text.has('/')
+  if quantity == :bin_limit and not is_marked and fraction.top != 0 { return none }
   if fraction.top <= fraction.bottom { fraction } else { none }
 }
 
@@ -243,6 +247,8 @@ fn read_number(text: Str, quantity: Quantity) -> Ratio? {
   proof ratio.quotients_agree(number, divisor, top, divisor.exact())
   proof ratio.over_one_in_either_form(fraction, top.over(divisor.exact()))
   if fraction.numerator.compare(fraction.denominator) > 0 { return none }
+  is_bare = not text.ends_with("%") and not text.has('/')
+  if quantity == :bin_limit and is_bare and not fraction.is_zero() { return none }
   fraction
 }
 

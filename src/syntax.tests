@@ -254,7 +254,7 @@ test "refuses a bad list of wanted materials" {
 test "reads each kind of limit" {
   expect statements("""
     limit paper: purity at least 95%
-    limit paper:recovery at most .5
+    limit paper:recovery at most .5%
     limit paper : content of film,trash at most 2%  # the buyer's terms
       limit residue: recovery of PET at least 1/20
     limit screen: load at most 13
@@ -262,7 +262,7 @@ test "reads each kind of limit" {
     """)
     == [
       limit("paper", :purity, [], :at_least, "0.95"),
-      limit("paper", :recovery, [], :at_most, "0.5"),
+      limit("paper", :recovery, [], :at_most, "0.005"),
       limit("paper", :content, ["film", "trash"], :at_most, "0.02"),
       limit("residue", :recovery, ["PET"], :at_least, "0.05"),
       limit("screen", :load, [], :at_most, "13"),
@@ -309,8 +309,8 @@ test "refuses a limit's bad direction, list or number" {
   expect complaint("limit a: load of PET PP at most 1").starts_with("'PET PP' isn't a name")
 
   share = each("purity", "recovery", "content of PET", "recovery of PET")
-  bound = each("95", "100.1%", "-1", "0,5", "1/0")
-  expect complaint("limit a: {share} at most {bound}").starts_with("'{bound}' isn't a fraction")
+  bound = each("95", "100.1%", "-1", "0,5", "1/0", "4/3")
+  expect complaint("limit a: {share} at most {bound}").starts_with("'{bound}' isn't a share")
 }
 
 type Thousandths = Int where 0 <= it <= 1000
