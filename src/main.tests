@@ -270,6 +270,60 @@ test "names that are only like those refused are accepted" with scenarios {
   })
 }
 
+test "a sum that's pasted into a feed isn't counted as a material" with scenarios {
+  one_feed = "bin bales wants PET\nfeed tip -> bales: PET 9, film 1, Total 10\n"
+  three_feeds = """
+    feed kerb -> bales: PET 9
+    bin bales wants PET
+    feed shops -> bales: TOTAL 0, film 1
+    feed depot -> bales: TOTAL 2
+    """
+  with_tool(() => {
+    expect run_command("-", input: one_feed)
+      == refusal(2, "Total looks like a sum, so it can't be a material")
+    expect run_command("-", input: three_feeds)
+      == refusal(3, "TOTAL looks like a sum, so it can't be a material")
+  })
+}
+
+test "Totals and Sum are materials, and anything else may be named Total" with scenarios {
+  file = """
+    feed TOTAL -> total: PET 6, Totals 1, Sum 1
+    machine total
+      Total -> Total: PET 1/2, Sum 1
+      out -> residue: rest
+    bin Total wants PET
+    bin residue
+    """
+  stdout = """
+    YIELD
+    Bin      Wants  Per hour   Purity  Recovery
+    Total    PET       4.000  75.000%   50.000%
+    residue  -         4.000        -         -
+
+    BELTS, per hour
+    From   Outlet  To         PET  Totals    Sum  Total
+    TOTAL  -       total    6.000   1.000  1.000  8.000
+    total  Total   Total    3.000       0  1.000  4.000
+    total  out     residue  3.000   1.000      0  4.000
+
+    MACHINE LOADS, per hour, counting every pass
+    Machine    PET  Totals    Sum  Total
+    total    6.000   1.000  1.000  8.000
+
+    BALANCE, per hour
+    Bin          PET  Totals    Sum  Total
+    Total      3.000       0  1.000  4.000
+    residue    3.000   1.000      0  4.000
+    Total out  6.000   1.000  1.000  8.000
+    Total in   6.000   1.000  1.000  8.000
+
+    """
+  with_tool(() => {
+    expect run_command("-", input: file) == CommandResult { stdout }
+  })
+}
+
 test "a bin that wants several materials counts them together" with scenarios {
   file = """
     feed tip -> screen: news 6, OCC 2, film 2
