@@ -22,6 +22,7 @@ pub type Layout {
     if station.is_off { is_switchable(@stations, @belts, number) }
   }
   claim differ_beyond_capitals(@materials.map(material => material.name))
+  claim every material in @materials { not is_total(material.name) }
 
 pub data Station {
   name: Text,

@@ -103,6 +103,42 @@ test "each material has one spelling, or the first line with a second is refused
   }
 }
 
+// A name is made of the letters of "total", with or without something on either side.
+data NearTotal { capitals: [Bool; 5], is_hidden: Bool, affix: Affix, amount: u8 }
+type Affix = absent | plural | prefix
+
+fn NearTotal.name(self) -> Text {
+  word =
+    List.filled_by(5, i => "{(if @capitals[i] { "TOTAL" } else { "total" })[i..i + 1]}").join("")
+  match @affix {
+    :absent => word
+    :plural => "{word}s"
+    :prefix => "Sub{word}"
+  }
+}
+
+test "the first feed that lists a total is refused, however it's typed" (entries: List<NearTotal>) {
+  var file = "bin b\nfeed first -> b: PET 1", first: Mistake? = none, names = Set<Text>()
+  for i, entry in entries {
+    // The longer words are numbered, so that no two differ only in capitals.
+    name = if entry.affix == :absent or i == 0 { entry.name() } else { "{entry.name()}{i}" }
+    typed = if entry.is_hidden { "{name[..2]}\u{200b}{name[2..]}" } else { name }
+    file.add("\nfeed f{i} -> b: PET 1, {typed} {entry.amount}")
+    names.add(name)
+    if entry.affix == :absent and first is none {
+      first = Mistake { line: 3 + i, message: "{name} looks like a sum, so it can't be a material" }
+    }
+  }
+
+  if first is some(expected) {
+    expect read(file) fails Mistake { line, message }
+      and line == expected.line
+      and message == expected.message
+  } else {
+    expect read(file).materials[1..].map(material => material.name) == names.keys()
+  }
+}
+
 test "capitals tell feeds, machines, bins and outlets apart" {
   expect complaint("""
     feed IN -> M: PET 1

@@ -141,6 +141,9 @@ pub spec fn differ_beyond_capitals(names: [Text]) -> Bool {
   }
 }
 
+// The name is Total, in any capitals.
+pub spec fn is_total(name: Str) -> Bool { unicode.name_key(name) == unicode.name_key("Total") }
+
 // There's a belt for each line of a feed or an outlet.
 pub spec fn are_drawn(belts: [Belt], lines: [Line], stations: [Station]) -> Bool {
   line = lines.last() else return belts.is_empty()

@@ -127,6 +127,9 @@ fn station_rows(layout: Layout, tallies: [Tally], kind: Kind, decimals: u8) -> L
 }
 
 fn material_heading(take labels: Row, layout: Layout) -> Row {
+  proved require not labels.has("Total")
+  claim not result[..result.size - 1].has("Total")
+
   labels + layout.materials.map(material => material.name) + ["Total"]
 }
 
