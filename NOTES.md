@@ -26,6 +26,7 @@ None.
     splits by its own fractions. The rules above are about the line as it then runs.
 14. A report begins by naming the machines that are off if, and only if, any are.
 15. No bin is judged against a limit, other than zero, that has neither a `%` nor a `/`.
+16. No table has two columns headed `Total`.
 
 ## Other rules
 - A closed loop that nothing reaches, such as one behind a fraction of 0 or a feed of 0, is accepted,
@@ -58,6 +59,7 @@ None.
 - Two materials that differ only in capitals, accented letters included, are refused at the first line
   by which the feeds have used both, and both are named. So are two that share their capitals:
   `weißglas` and `weissglas`, `ﬁ` and `fi`, or any two of `i`, `ı`, `I` and `İ`.
+- A material named `Total` is refused at the first feed that lists it.
 - A machine has to split every material, even one that never reaches it.
 - Feeds, machines and bins may come in any order, and no two may share a name. Nor may two outlets
   of one machine. A name has no space, comma, colon, `#`, `->` or control character.

@@ -47,6 +47,9 @@ combined supply ends up there.
 - A `limit` states a buyer's term or a machine's rating. See Limits, below.
 - A name is one word. Capitals tell feeds, machines, bins and outlets apart, but two materials that
   differ only in capitals, such as `PET` and `pet`, are a mistake.
+- A material can't be named `Total`, in any capitals and even with an amount of 0, since that looks
+  like a spreadsheet's sum. Other words, such as `Totals` and `Sum`, are materials, so leave such a
+  row out when you paste. A feed, a machine, an outlet or a bin can be named `Total`.
 - A line's first `#` begins a comment if it starts the line or follows a space of any kind, and isn't
   directly followed by a digit from 0 to 9. Otherwise it's a mistake, as in `PET#1`, `PET #1`, `900#`
   and `rest# note`. A name can't hold a `#`.

@@ -83,11 +83,16 @@ fn number_materials(lines: [Line]) -> Numbers {
   }
 
   claim if succeeds {
+    every name, _ in result { not is_total(name) }
+  }
+
+  claim if succeeds {
     every name: Text {
       result.has(name) == any line in lines { feeds(line, name) }
     }
   }
 
+  total = ignoring_capitals("Total")
   var materials = Map<Text, Size>(), spellings = Map<Text, Text>()
   for at, line in lines {
     invariant every name, _ in materials { spellings.get(ignoring_capitals(name)) == name }
@@ -106,6 +111,13 @@ fn number_materials(lines: [Line]) -> Numbers {
 
       if materials.has(name) { continue }
       key = ignoring_capitals(name)
+      if key == total {
+        fail Mistake {
+          line: line.number,
+          message: "{name} looks like a sum, so it can't be a material",
+        }
+      }
+
       if spellings.get(key) is some(first) {
         fail Mistake {
           line: line.number,
