@@ -1019,16 +1019,38 @@ test "switching a machine off can close a loop, or open one" with scenarios {
   drum = "feed tip -> drum: film 1\nbin bales\nmachine drum\n"
   draining = "{drum}out -> bales: film 1%\nagain -> drum: rest"
   trapping = "{drum}again -> drum: film 1\nout -> bales: rest"
-  trapped = CommandResult {
-    exit_code: 1,
-    stderr: "sortline: film can never leave the loop of drum (it gets there by tip -> drum)\n",
-  }
-
+  trap = "sortline: film can never leave the loop of drum (it gets there by tip -> drum)\n"
   with_tool(() => {
     expect run_command("-", input: draining).exit_code == 0
-    expect run_command("--off drum -", input: draining) == trapped
-    expect run_command("-", input: trapping) == trapped
+    expect run_command("--off drum -", input: draining)
+      == CommandResult { exit_code: 1, stderr: "sortline: Switched off: drum\n{trap}" }
+    expect run_command("-", input: trapping) == CommandResult { exit_code: 1, stderr: trap }
     expect run_command("--off drum -", input: trapping).exit_code == 0
+  })
+}
+
+test "a trap's refusal begins with every machine that's off, even one outside the loop"
+    with scenarios {
+  file = """
+    feed tip -> magnet: steel 1, PET 9
+    machine magnet
+      lifted -> metals: steel 100%
+      on -> optical: rest
+    machine optical
+      ejected -> bales: PET 0.9, steel 0.1
+      again -> optical: rest
+    bin metals wants steel
+    bin bales wants PET
+    """
+  stderr = """
+    sortline: Switched off: magnet, optical
+    sortline: steel can never leave the loop of optical (it gets there by tip -> magnet -> optical)
+    sortline: PET can never leave the loop of optical (it gets there by tip -> magnet -> optical)
+
+    """
+  with_tool(() => {
+    expect run_command("--off optical --off magnet --off optical -", input: file)
+      == CommandResult { exit_code: 1, stderr }
   })
 }
 
