@@ -1171,8 +1171,11 @@ fn compare_with_model(plant: Plant, decimals: Decimals) {
     }
 
     expect run.exit_code == 1 and run.stdout == ""
-    expect run.stderr.lines().size == loops.size
-    for i, line in run.stderr.lines() {
+    opening = plant.switched_off().map(line => "sortline: {line}\n") else ""
+    expect run.stderr.starts_with(opening)
+    refusals = run.stderr[opening.size..].lines()
+    expect refusals.size == loops.size
+    for i, line in refusals {
       (complaint, way_in) = line.cut_text(" (it gets there by ")
       machines = loops[i].machines.join(", ")
       expect complaint == "sortline: {loops[i].material} can never leave the loop of {machines}"

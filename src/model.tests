@@ -136,6 +136,12 @@ pub fn Plant.options(self) -> Text {
   @off.filter_map(named => named.map(machine => "--off {names[3 + machine]} ")).join("")
 }
 
+// The line that begins a report or a trap's refusal, if any machine is off.
+pub fn Plant.switched_off(self) -> Text? {
+  off = @stations().filter(station => @is_off(station)).map(machine => names[machine])
+  if off.is_empty() { none } else { "Switched off: {off.join(", ")}" }
+}
+
 pub fn Plant.file(self) -> Text {
   var lines = @file_without_limits().lines().map(line => "{line}\n"), rng = random.new(u64(@seed))
   limits = @valid_limits()
@@ -280,8 +286,7 @@ pub fn Plant.report(self, decimals: Int) -> List<Text> {
   machines = @stations().filter(station => is_machine(station))
   supply = flows.carried(belt => is_feed(belt.from))
 
-  off = machines.filter(machine => @is_off(machine)).map(machine => names[machine])
-  var lines: List<Text> = if off.is_empty() { [] } else { ["Switched off: {off.join(", ")}", ""] }
+  var lines: List<Text> = if @switched_off() is some(line) { [line, ""] } else { [] }
   lines.append(["YIELD", "Bin Wants Per hour Purity Recovery"])
   for bin in bins {
     held = flows.carried(belt => belt.to == bin)
