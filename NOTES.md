@@ -24,7 +24,7 @@ None.
 12. Limits and wants never change a flow.
 13. A machine that's off sends all that enters it down its `rest` outlet, and every other machine
     splits by its own fractions. The rules above are about the line as it then runs.
-14. A report begins by naming the machines that are off if, and only if, any are.
+14. A report or a trap's refusal begins by naming the machines that are off if, and only if, any are.
 15. No bin is judged against a limit, other than zero, that has neither a `%` nor a `/`.
 16. No table has two columns headed `Total`.
 

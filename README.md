@@ -110,6 +110,9 @@ as it then runs. The report begins by naming those machines, in the order of the
 
 It's a mistake if NAME is unknown, is a feed or a bin, or is a machine with no `rest` outlet. If
 switching machines off leaves a material in a loop with no way out, that's refused like any other.
+Every refusal for a trap begins with the machines that are off, whether or not they caused it:
+
+    sortline: Switched off: eddy, optical
 
 ## Refusals
 If a material reaches a loop that it can never leave, there's no report, and each such loop is named:

@@ -82,6 +82,7 @@ fn main() -> u8 {
   }
 
   tallies = plant.simulate(design) catch unsettled {
+    if report.switched_off_line(design) is some(line) { _ = complain(:trapped, line) }
     for trapped in unsettled.traps { _ = complain(:trapped, report.trap(design, trapped)) }
     return Failure.trapped.exit_code
   }

@@ -21,7 +21,7 @@ pub fn results(layout: Layout, tallies: [Tally], verdicts: [Verdict], decimals: 
     machine_table(layout, tallies, decimals),
     balance_table(layout, tallies, decimals),
   ]
-  if switched_off_line(layout) is some(line) { sections.insert(0, line) }
+  if switched_off_line(layout) is some(line) { sections.insert(0, "{line}\n") }
   if not verdicts.is_empty() { sections.push(limit_table(layout, verdicts, decimals)) }
   if verdicts.any(verdict => verdict.limit.measure == :load) {
     sections.push(highest_feed_line(layout, tallies, verdicts, decimals))
@@ -30,10 +30,10 @@ pub fn results(layout: Layout, tallies: [Tally], verdicts: [Verdict], decimals: 
   sections.join("\n")
 }
 
-// It's none if every machine is running.
-fn switched_off_line(layout: Layout) -> Text? {
+// This begins a report or a trap's refusal. It's none if every machine is running.
+pub fn switched_off_line(layout: Layout) -> Text? {
   machines = layout.stations.filter(station => station.is_off).map(station => station.name)
-  if machines.is_empty() { none } else { "Switched off: {machines.join(", ")}\n" }
+  if machines.is_empty() { none } else { "Switched off: {machines.join(", ")}" }
 }
 
 fn yield_table(layout: Layout, tallies: [Tally], decimals: u8) -> Text {

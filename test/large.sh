@@ -57,3 +57,12 @@ code=0
 row 10000 1/2 m1 m1 | "$PROGRAM" - 2> err || code=$?
 [ "$code" = 1 ]
 grep -q 'PET can never leave the loop of m1, m2, .*, m9999, m10000 (' err
+
+# With every machine off, it all rides back to the first, and the refusal begins by naming them all.
+code=0
+row 10000 1/2 m1 far |
+  "$PROGRAM" $(awk 'BEGIN { for (i = 10000; i >= 1; i--) print "--off m" i }') - > out 2> err || code=$?
+[ "$code" = 1 ]
+[ ! -s out ]
+head -n 1 err | grep -q '^sortline: Switched off: m1, m2, .*, m9999, m10000$'
+[ "$(tail -n +2 err)" = 'sortline: PET can never leave the loop of m1 (it gets there by infeed -> m1)' ]
