@@ -121,6 +121,26 @@ test "a comment that ends at a lone CR doesn't hide the next line" with scenario
   })
 }
 
+// The comment is "СОРТ В… уточнить" in Windows-1251, where В… has the bytes of U+0085 in UTF-8.
+test "a comment in another encoding isn't refused for a line break that isn't there"
+    with scenarios {
+  sort: [u8] = [0xd1, 0xce, 0xd0, 0xd2]
+  to_check: [u8] = [0xf3, 0xf2, 0xee, 0xf7, 0xed, 0xe8, 0xf2, 0xfc]
+  (above, some(below)) = small_line.cut_text("\nbin residue") else panic("the line has that bin")
+  with_tool(() => {
+    write_file("line.txt", concat([
+      above,
+      " # ",
+      sort,
+      " \u{85} ",
+      to_check,
+      "\nbin residue",
+      below,
+    ]))
+    expect run_command("line.txt") == CommandResult { stdout: small_line_report }
+  })
+}
+
 // Half of the material goes to each bin, so the first recovers 50%.
 test "a material that two feeds type differently has one supply" with scenarios {
   (name, retyped) = each(("Gl\u{e4}ser", "Gla\u{308}ser"), ("PET", "PET\u{200b}"))
