@@ -97,20 +97,33 @@ type Comment = absent | utf8 | latin1
 // A line as she sees it. With no statement and no comment, it's blank.
 data SeenLine { has_statement: Bool, comment: Comment, end: LineBreak }
 
+// Whether there's a comment in Latin-1 anywhere between the LFs on either side of this line.
+fn shares_line_with_latin1(seen: [SeenLine], at: Size) -> Bool {
+  start = seen[..at].find_last_where(line => line.end <= 1).map(i => i + 1) else 0
+  end = seen[at..].find_where(line => line.end <= 1).map(i => at + i + 1) else seen.size
+  seen[start..end].any(line => line.comment == :latin1)
+}
+
 test "every statement that she can see is read, or the file is refused" (seen: List<SeenLine>) {
   var file = List<u8>(), expected = List<Line>(), number = 1
-  var has_text = false, first_in_doubt: Int? = none
+  var has_text = false, has_broken = false, is_comment = false, first_in_doubt: Int? = none
   for i, line in seen {
-    if line.has_statement or line.comment != :absent {
-      // If there's text since the last LF, it's open to doubt whether this is a new line.
-      if has_text and first_in_doubt is none { first_in_doubt = number }
+    if line.has_statement {
+      file.extend("machine m{i} ")
+      if not is_comment { expected.push(Line { number, statement: :machine("m{i}") }) }
+    }
+
+    if line.comment != :absent { is_comment = true }
+
+    // In a comment that isn't UTF-8, she sees the bytes of the last three breaks as letters.
+    ends_in_letters = line.end >= 5 and is_comment and shares_line_with_latin1(seen, i)
+    if line.has_statement or line.comment != :absent or ends_in_letters {
+      // After text and a break since the last LF, it's open to doubt whether this is a new line.
+      if has_broken and first_in_doubt is none { first_in_doubt = number }
       has_text = true
     }
 
-    if line.has_statement {
-      file.extend("machine m{i} ")
-      expected.push(Line { number, statement: :machine("m{i}") })
-    }
+    if has_text and not ends_in_letters { has_broken = true }
 
     match line.comment {
       :absent => {}
@@ -122,6 +135,8 @@ test "every statement that she can see is read, or the file is refused" (seen: L
     if line.end <= 1 {
       number += 1
       has_text = false
+      has_broken = false
+      is_comment = false
     }
   }
 
@@ -129,6 +144,21 @@ test "every statement that she can see is read, or the file is refused" (seen: L
     expect read(file) fails Mistake { line: some(at), .. } and at == doubtful
   } else {
     expect read(file) == expected
+  }
+}
+
+test "in a comment that isn't UTF-8, only CR, VT and FF can be stray line breaks" (
+  before: List<u8>,
+  after: List<u8>,
+) {
+  (left, right) = (before.filter(byte => byte != '\n'), after.filter(byte => byte != '\n'))
+  comment = concat([left, each(line_breaks[2..]), right, "."])
+  is_broken = comment.any(byte => byte is '\r' | 0x0b | 0x0c) or comment.utf8() is not none
+  file = concat(["machine a # ", comment, each("", "\r"), "\nmachine b"])
+  if is_broken {
+    expect read(file) fails Mistake { line: some(1), message } and message.contains("line break")
+  } else {
+    expect read(file) == read("machine a\nmachine b")
   }
 }
 
