@@ -54,7 +54,8 @@ None.
   above 100%.
 - A line ends at LF or CR LF. Any other line break (a lone CR, VT, FF, U+0085, U+2028 or U+2029) is
   a mistake if the line has text on both sides of it, even in a comment.
-- A comment may be in any encoding. The rest of the file is UTF-8.
+- A comment may be in any encoding. The rest of the file is UTF-8. In a line's comment that, taken
+  whole, isn't valid UTF-8, bytes that would spell U+0085, U+2028 or U+2029 are text, and not breaks.
 - A layout needs a feed. A material exists only if a feed lists it, even if with an amount of 0.
 - Two materials that differ only in capitals, accented letters included, are refused at the first line
   by which the feeds have used both, and both are named. So are two that share their capitals:

@@ -59,7 +59,7 @@ pub fn read(file: [u8]) -> List<Line> {
     (before_comment, comment) = bytes.cut('#')
     text = before_comment.utf8()
       else fail Mistake { line: number, message: "this isn't UTF-8 text" }
-    if has_inner_break(bytes) {
+    if has_inner_break(text, comment) {
       fail Mistake { line: number, message: "this holds a line break that isn't LF or CR LF" }
     }
 
@@ -86,11 +86,22 @@ fn begins_comment(before: Str, after: [u8]) -> Bool {
 }
 
 // Editors disagree on whether these characters start a new line, so what follows one could be a
-// statement or more of a comment. A comment may be in any encoding.
-fn has_inner_break(line: [u8]) -> Bool {
-  text = line.utf8_lossy()
-  unicode.trim(text).chars
+// statement or more of a comment.
+fn has_inner_break(before_comment: Str, comment: [u8]?) -> Bool {
+  line = before_comment + (comment.map(after => "#{comment_text(after)}") else "")
+  unicode.trim(line).chars
     .any(c => c is '\r' | '\u{b}' | '\u{c}' | '\u{85}' | '\u{2028}' | '\u{2029}')
+}
+
+// A comment may be in any encoding. In one that isn't UTF-8, bytes that happen to spell one of
+// Unicode's own line breaks are some other characters, which aren't known.
+fn comment_text(comment: [u8]) -> Text {
+  if comment.utf8() is some(text) { return text }
+  unknown = "\u{fffd}"
+  comment.utf8_lossy()
+    .replace("\u{85}", unknown)
+    .replace("\u{2028}", unknown)
+    .replace("\u{2029}", unknown)
 }
 
 fn read_statement(text: Str) -> Statement {
