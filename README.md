@@ -54,6 +54,10 @@ combined supply ends up there.
   directly followed by a digit from 0 to 9. Otherwise it's a mistake, as in `PET#1`, `PET #1`, `900#`
   and `rest# note`. A name can't hold a `#`.
 
+**Write amounts with no unit.** A `#` for pounds that follows a space begins a comment, and the rest
+of the line is dropped. So `PET 900 #, glass 100 #` has no glass, and shows 100% purity where 90% was
+meant. Write `PET 900, glass 100`.
+
 **Check how the feeds spell each material.** Any other misspelling there, such as `PTE` for `PET`,
 can't be known from the file. It becomes a separate material with its own column, and PET's recovery
 leaves it out.

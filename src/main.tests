@@ -174,6 +174,15 @@ test "a # for pounds or a resin code doesn't drop the rest of its line" with sce
   })
 }
 
+// README.md warns of this, since it's also how pounds may be written.
+test "a # after a space comments out the end of a list" with scenarios {
+  start = "bin bales wants PET\nfeed tip -> bales: PET 900"
+  with_tool(() => {
+    run = run_command("-", input: "{start} #, glass 100 #")
+    expect run.exit_code == 0 and run == run_command("-", input: start)
+  })
+}
+
 test "comments are skipped, whatever follows their first #" with scenarios {
   file = """
     \u{feff}## Screens
