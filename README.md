@@ -149,12 +149,13 @@ program would stop with a panic, and print no report. That this never happens is
 
 **Proved,** for every run that doesn't panic. The proofs take the `big` library's arithmetic on trust.
 - **Numbers.** A number, a fraction or a percentage is read as just what its digits say. Arithmetic
-  is exact at any size.
+  is exact at any size. A bin's limit is read only if it's zero, or its number has a `%` or a `/`.
 - **The layout.** An accepted layout has just the feeds, machines, outlets, bins, wants and limits
   that were read from its lines. Each material is run with its own amounts and fractions, whatever
   the wants and limits are. Each machine's fractions add up to 1, and each limit is on a machine or
   a bin that has its measure. No outlet is named `feed`, and no two materials differ only in capitals
-  (Turkish `ı` and `İ` are only tested).
+  (Turkish `ı` and `İ` are only tested). No material is named `Total`, in any capitals, so only the
+  last column of a table of materials has that heading.
 - **The flow.** No flow skips the checks above. For each material, what enters the plant equals what
   leaves it. That a closed loop which nothing reaches is shown as empty is only tested.
 - **Traps.** Given the checks above, a layout is refused as trapping if, and only if, it traps a
@@ -184,12 +185,13 @@ program would stop with a panic, and print no report. That this never happens is
 - **Putting the report together:** which figure, verdict or name goes where, the Total column, the
   order of the materials, and the `Switched off` and `Highest feed` lines. So is choosing the right
   rounding for each figure: `--decimals` places, and downward for the highest feed.
-- **Refusals:** their wording and line numbers, and every exit code but 0 and 4.
+- **Refusals:** their wording and line numbers, the `Switched off` line before a trap, and every exit
+  code but 0 and 4.
 
 **The tests** compare every cell of the report, and every trap that's named, with an exact model that
 shares no code with the program (src/model.tests). Its plants have two materials, two feeds, three
 machines, three bins and limits of every kind, in any order, with any of the machines off. Other tests
 compare the solver with a plant that's simply left running, and try plants whose answers are known,
 with up to 100,000 materials or 10,000 machines.
-The reader is tested on every kind of line break, on a `#` at every position of a line, and on names
-that are typed in several ways or with other capitals.
+The reader is tested on every kind of line break, on comments that aren't UTF-8, on a `#` at every
+position of a line, and on names that are typed in several ways or with other capitals.

@@ -1,4 +1,5 @@
 # Reviews
+The owner has settled all the questions below. README.md and NOTES.md give the rules as they now stand.
 
 ## 2027-01-06, at 8f2fbf6
 **No bug found.**
