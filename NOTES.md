@@ -24,7 +24,8 @@ None.
 12. Limits and wants never change a flow.
 13. A machine that's off sends all that enters it down its `rest` outlet, and every other machine
     splits by its own fractions. The rules above are about the line as it then runs.
-14. A report or a trap's refusal begins by naming the machines that are off if, and only if, any are.
+14. A report or a trap's refusal begins by naming the machines that are off if, and only if, any
+    are.
 15. No bin is judged against a limit, other than zero, that has neither a `%` nor a `/`.
 16. No table has two columns headed `Total`.
 
@@ -55,7 +56,7 @@ None.
 - A line ends at LF or CR LF. Any other line break (a lone CR, VT, FF, U+0085, U+2028 or U+2029) is
   a mistake if the line has text on both sides of it, even in a comment.
 - A comment may be in any encoding. The rest of the file is UTF-8. In a line's comment that, taken
-  whole, isn't valid UTF-8, bytes that would spell U+0085, U+2028 or U+2029 are text, and not breaks.
+  whole, isn't valid UTF-8, bytes that would spell U+0085, U+2028 or U+2029 are text, not breaks.
 - A layout needs a feed. A material exists only if a feed lists it, even if with an amount of 0.
 - Two materials that differ only in capitals, accented letters included, are refused at the first line
   by which the feeds have used both, and both are named. So are two that share their capitals:

@@ -36,8 +36,8 @@ grep -Eq '^m1 +[0-9]{955}\.[0-9]{3} ' out
 grep -q '^Highest feed: 1\.666 per hour, set by m1, m2, .*, m9999, m10000$' out
 
 # With every machine off, nothing goes forward, so it all rides back from the far end.
-row 10000 1/2 near far | sed 's/infeed -> m1:/infeed -> m10000:/' |
-  "$PROGRAM" $(awk 'BEGIN { for (i = 10000; i >= 1; i--) print "--off m" i }') - > out
+all_off=$(awk 'BEGIN { for (i = 10000; i >= 1; i--) print "--off m" i }')
+row 10000 1/2 near far | sed 's/infeed -> m1:/infeed -> m10000:/' | "$PROGRAM" $all_off - > out
 head -n 1 out | grep -q '^Switched off: m1, m2, .*, m9999, m10000$'
 grep -Eq '^near +PET +1\.000 +100\.000% +100\.000%$' out
 [ "$(grep -Ec '^m[0-9]+ +on +[a-z0-9]+ +0 +0$' out)" = 10000 ]
@@ -60,9 +60,9 @@ grep -q 'PET can never leave the loop of m1, m2, .*, m9999, m10000 (' err
 
 # With every machine off, it all rides back to the first, and the refusal begins by naming them all.
 code=0
-row 10000 1/2 m1 far |
-  "$PROGRAM" $(awk 'BEGIN { for (i = 10000; i >= 1; i--) print "--off m" i }') - > out 2> err || code=$?
+row 10000 1/2 m1 far | "$PROGRAM" $all_off - > out 2> err || code=$?
 [ "$code" = 1 ]
 [ ! -s out ]
 head -n 1 err | grep -q '^sortline: Switched off: m1, m2, .*, m9999, m10000$'
-[ "$(tail -n +2 err)" = 'sortline: PET can never leave the loop of m1 (it gets there by infeed -> m1)' ]
+[ "$(tail -n +2 err)" = \
+  'sortline: PET can never leave the loop of m1 (it gets there by infeed -> m1)' ]
