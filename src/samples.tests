@@ -1,6 +1,8 @@
-// Networks for the tests of several modules.
+// Numbers and networks for the tests of several modules.
 import ./network { Belt, Kind, Network }
 import ./ratio { Ratio }
+
+pub type Digit = Int where 1 <= it <= 9
 
 pub fn number(text: Str) -> Ratio { ratio.parse(text) else panic("a test's number is valid") }
 
