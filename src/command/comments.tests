@@ -1,7 +1,7 @@
 // Where lines and comments end. No part of a layout may be dropped unseen.
 import server/scenarios { CommandResult, run_command, write_file }
 import ../main { small_line, small_line_report, with_tool }
-import ./answers { refusal }
+import ./answers { refusal, rows, saved_report }
 
 test "comments are skipped, whatever follows their first #" with scenarios {
   file = """
@@ -15,32 +15,11 @@ test "comments are skipped, whatever follows their first #" with scenarios {
     bin bales wants PET
     bin residue
     """
-  stdout = """
-    YIELD
-    Bin      Wants  Per hour   Purity  Recovery
-    bales    PET       8.500  94.118%   80.000%
-    residue  -         3.500        -         -
-
-    BELTS, per hour
-    From    Outlet  To          PET  glass   Total
-    tip     -       screen   10.000  2.000  12.000
-    screen  overs   bales     8.000  0.500   8.500
-    screen  unders  residue   2.000  1.500   3.500
-
-    MACHINE LOADS, per hour, counting every pass
-    Machine     PET  glass   Total
-    screen   10.000  2.000  12.000
-
-    BALANCE, per hour
-    Bin           PET  glass   Total
-    bales       8.000  0.500   8.500
-    residue     2.000  1.500   3.500
-    Total out  10.000  2.000  12.000
-    Total in   10.000  2.000  12.000
-
-    """
   with_tool(() => {
-    expect run_command("-", input: file) == CommandResult { stdout }
+    run = run_command("-", input: file)
+    expect rows(run, "BELTS").size == 3
+    expect rows(run, "BELTS").has("screen overs bales 8.000 0.500 8.500")
+    expect run == saved_report("comments")
   })
 }
 

@@ -2,6 +2,7 @@
 import server/scenarios { run_command }
 import ../main { with_tool }
 import ../model { Decimals, Plant }
+import ./answers { plain_lines }
 
 fn compare_with_model(plant: Plant, decimals: Decimals) {
   loops = plant.traps()
@@ -11,7 +12,7 @@ fn compare_with_model(plant: Plant, decimals: Decimals) {
       expected = plant.report(decimals)
       is_missed = expected.any(line => line.starts_with("MISSED"))
       expect run.exit_code == (if is_missed { 4 } else { 0 }) and run.stderr == ""
-      expect run.stdout.lines().map(line => line.words().list().join(" ")) == expected
+      expect plain_lines(run.stdout) == expected
       return
     }
 
@@ -21,9 +22,9 @@ fn compare_with_model(plant: Plant, decimals: Decimals) {
     refusals = run.stderr[opening.size..].lines()
     expect refusals.size == loops.size
     for i, line in refusals {
-      (complaint, way_in) = line.cut_text(" (it gets there by ")
+      (sentence, way_in) = line.cut_text(" (it gets there by ")
       machines = loops[i].machines.join(", ")
-      expect complaint == "sortline: {loops[i].material} can never leave the loop of {machines}"
+      expect sentence == "sortline: {loops[i].material} can never leave the loop of {machines}"
 
       // There may be several ways in, and any will do.
       stops = (way_in else "").trim_suffix(")").split_text(" -> ").map(stop => "{stop}")

@@ -1,7 +1,8 @@
 // The greatest supply that meets every load limit, and the machines that set it.
-import server/scenarios { CommandResult, run_command }
+import server/scenarios { run_command }
 import ../main { small_line, with_tool }
 import ../samples { Digit }
+import ./answers { saved_report }
 
 test "machines that tie for the highest feed are named once each, in their order" with scenarios {
   file = """
@@ -19,43 +20,10 @@ test "machines that tie for the highest feed are named once each, in their order
     limit a: load of film, PET at most 12
     limit a: load at most 16
     """
-  stdout = """
-    YIELD
-    Bin    Wants  Per hour   Purity  Recovery
-    bales  PET      10.000  80.000%  100.000%
-
-    BELTS, per hour
-    From   Outlet  To       PET   film   Total
-    kerb   -       a      4.000      0   4.000
-    shops  -       a          0  2.000   2.000
-    clean  -       bales  4.000      0   4.000
-    a      on      b      8.000  8.000  16.000
-    b      back    a      4.000  6.000  10.000
-    b      out     bales  4.000  2.000   6.000
-
-    MACHINE LOADS, per hour, counting every pass
-    Machine    PET   film   Total
-    a        8.000  8.000  16.000
-    b        8.000  8.000  16.000
-
-    BALANCE, per hour
-    Bin          PET   film   Total
-    bales      8.000  2.000  10.000
-    Total out  8.000  2.000  10.000
-    Total in   8.000  2.000  10.000
-
-    LIMITS
-    Verdict  Name  Measure           Must be   Limit  Actual
-    MISSED   b     load of film      at most   6.000   8.000
-    MISSED   b     load              at most  12.000  16.000
-    MISSED   a     load of film,PET  at most  12.000  16.000
-    met      a     load              at most  16.000  16.000
-
-    Highest feed: 7.500 per hour, set by a, b
-
-    """
   with_tool(() => {
-    expect run_command("-", input: file) == CommandResult { exit_code: 4, stdout }
+    run = run_command("-", input: file)
+    expect run.stdout.ends_with("\nHighest feed: 7.500 per hour, set by a, b\n")
+    expect run == saved_report("tied_machines", exit_code: 4)
   })
 }
 
@@ -68,36 +36,10 @@ test "a highest feed that's only a trace isn't rounded up" with scenarios {
     bin residue
     limit drum: load at most 900
     """
-  stdout = """
-    YIELD
-    Bin      Wants  Per hour  Purity  Recovery
-    residue  -         1.000       -         -
-
-    BELTS, per hour
-    From  Outlet  To             film       Total
-    tip   -       drum          1.000       1.000
-    drum  out     residue       1.000       1.000
-    drum  again   drum     999999.000  999999.000
-
-    MACHINE LOADS, per hour, counting every pass
-    Machine         film        Total
-    drum     1000000.000  1000000.000
-
-    BALANCE, per hour
-    Bin         film  Total
-    residue    1.000  1.000
-    Total out  1.000  1.000
-    Total in   1.000  1.000
-
-    LIMITS
-    Verdict  Name  Measure  Must be    Limit       Actual
-    MISSED   drum  load     at most  900.000  1000000.000
-
-    Highest feed: <0.001 per hour, set by drum
-
-    """
   with_tool(() => {
-    expect run_command("-", input: file) == CommandResult { exit_code: 4, stdout }
+    run = run_command("-", input: file)
+    expect run.stdout.ends_with("\nHighest feed: <0.001 per hour, set by drum\n")
+    expect run == saved_report("trace_feed", exit_code: 4)
   })
 }
 

@@ -1,7 +1,7 @@
 // How a limit is written and judged, and the exit code when one is missed.
 import server/scenarios { CommandResult, run_command }
 import ../main { small_line, with_tool }
-import ./answers { refusal }
+import ./answers { refusal, rows, saved_report }
 
 fn bad_share(line: Int, number: Str) -> CommandResult {
   advice = "write a percentage, with its %, or a fraction such as 1/20"
@@ -21,39 +21,11 @@ test "a missed limit still gets the whole report, and exits with 4" with scenari
     limit paper: recovery of news at least 70%
     limit residue: content of news,OCC at most 1/2
     """
-  stdout = """
-    YIELD
-    Bin      Wants     Per hour  Purity  Recovery
-    paper    news,OCC       6.3   96.0%     66.7%
-    residue  -              5.8       -         -
-
-    BELTS, per hour
-    From    Outlet  To       news  OCC  film  trash  Total
-    tip     -       screen    6.0  3.0   1.0    2.0   12.0
-    screen  flats   paper     4.5  1.5   0.2    0.1    6.3
-    screen  rounds  residue   1.5  1.5   0.8    2.0    5.8
-
-    MACHINE LOADS, per hour, counting every pass
-    Machine  news  OCC  film  trash  Total
-    screen    6.0  3.0   1.0    2.0   12.0
-
-    BALANCE, per hour
-    Bin        news  OCC  film  trash  Total
-    paper       4.5  1.5   0.2    0.1    6.3
-    residue     1.5  1.5   0.8    2.0    5.8
-    Total out   6.0  3.0   1.0    2.0   12.0
-    Total in    6.0  3.0   1.0    2.0   12.0
-
-    LIMITS
-    Verdict  Name     Measure                Must be   Limit  Actual
-    MISSED   paper    recovery               at least  66.7%   66.7%
-    met      paper    content of trash,film  at most    4.0%    4.0%
-    met      paper    recovery of news       at least  70.0%   75.0%
-    MISSED   residue  content of news,OCC    at most   50.0%   52.2%
-
-    """
   with_tool(() => {
-    expect run_command("--decimals 1 -", input: file) == CommandResult { exit_code: 4, stdout }
+    run = run_command("--decimals 1 -", input: file)
+    expect rows(run, "LIMITS").has("MISSED paper recovery at least 66.7% 66.7%")
+    expect rows(run, "LIMITS").has("MISSED residue content of news,OCC at most 50.0% 52.2%")
+    expect run == saved_report("missed_limit", exit_code: 4)
     expect run_command("--decimals 1 -", input: file.replace("least 70%", "least 0.7"))
       == bad_share(9, "0.7")
   })
@@ -88,43 +60,13 @@ test "a bin's limit may be a percentage, a fraction or zero, and a load's needs 
     limit screen: load of film at most 1
     limit screen: load at most 12.5
     """
-  stdout = """
-    YIELD
-    Bin      Wants  Per hour   Purity  Recovery
-    bales    PET       9.500  94.737%  100.000%
-    residue  -         0.500        -         -
-
-    BELTS, per hour
-    From    Outlet  To         PET   film  glass   Total
-    tip     -       screen   9.000  1.000      0  10.000
-    screen  overs   bales    9.000  0.500      0   9.500
-    screen  unders  residue      0  0.500      0   0.500
-
-    MACHINE LOADS, per hour, counting every pass
-    Machine    PET   film  glass   Total
-    screen   9.000  1.000      0  10.000
-
-    BALANCE, per hour
-    Bin          PET   film  glass   Total
-    bales      9.000  0.500      0   9.500
-    residue        0  0.500      0   0.500
-    Total out  9.000  1.000      0  10.000
-    Total in   9.000  1.000      0  10.000
-
-    LIMITS
-    Verdict  Name     Measure           Must be     Limit   Actual
-    MISSED   bales    content of film   at most    0.500%   5.263%
-    met      bales    purity            at least  94.737%  94.737%
-    met      bales    content of glass  at most        0%       0%
-    met      residue  recovery of PET   at most        0%       0%
-    met      screen   load of film      at most     1.000    1.000
-    met      screen   load              at most    12.500   10.000
-
-    Highest feed: 10.000 per hour, set by screen
-
-    """
   with_tool(() => {
-    expect run_command("-", input: file) == CommandResult { exit_code: 4, stdout }
+    run = run_command("-", input: file)
+    expect rows(run, "LIMITS").has("MISSED bales content of film at most 0.500% 5.263%")
+    expect rows(run, "LIMITS").has("met bales purity at least 94.737% 94.737%")
+    expect rows(run, "LIMITS").has("met bales content of glass at most 0% 0%")
+    expect rows(run, "LIMITS").has("met screen load of film at most 1.000 1.000")
+    expect run == saved_report("limit_numbers", exit_code: 4)
   })
 }
 
@@ -161,42 +103,12 @@ test "limits stand anywhere, are met by equality, and may allow a higher feed" w
     limit residue: recovery of PET at most 1/9
     limit screen: load of PET at most 15
     """
-  stdout = """
-    YIELD
-    Bin      Wants  Per hour   Purity  Recovery
-    bales    PET      10.000  80.000%   88.889%
-    residue  -        19.000        -         -
-
-    BELTS, per hour
-    From    Outlet  To         PET   glass   Total
-    tip     -       screen   9.000  20.000  29.000
-    screen  overs   bales    8.000   2.000  10.000
-    screen  limit   screen   1.000       0   1.000
-    screen  unders  residue  1.000  18.000  19.000
-
-    MACHINE LOADS, per hour, counting every pass
-    Machine     PET   glass   Total
-    screen   10.000  20.000  30.000
-
-    BALANCE, per hour
-    Bin          PET   glass   Total
-    bales      8.000   2.000  10.000
-    residue    1.000  18.000  19.000
-    Total out  9.000  20.000  29.000
-    Total in   9.000  20.000  29.000
-
-    LIMITS
-    Verdict  Name     Measure          Must be     Limit   Actual
-    met      bales    purity           at least  80.000%  80.000%
-    met      screen   load             at most    40.000   30.000
-    met      residue  recovery of PET  at most   11.111%  11.111%
-    met      screen   load of PET      at most    15.000   10.000
-
-    Highest feed: 38.666 per hour, set by screen
-
-    """
   with_tool(() => {
-    expect run_command("-", input: file) == CommandResult { stdout }
+    run = run_command("-", input: file)
+    expect rows(run, "BELTS").has("screen limit screen 1.000 0 1.000")
+    expect rows(run, "LIMITS").has("met bales purity at least 80.000% 80.000%")
+    expect run.stdout.ends_with("\nHighest feed: 38.666 per hour, set by screen\n")
+    expect run == saved_report("limits_anywhere")
   })
 }
 
@@ -214,41 +126,12 @@ test "a figure that doesn't exist misses its limit, and an idle machine limits n
     limit bales: recovery at least 100%
     limit spare: load at most 0
     """
-  stdout = """
-    YIELD
-    Bin    Wants   Per hour    Purity  Recovery
-    bales  PP,PET     5.000  100.000%  100.000%
-    empty  PET            0         -        0%
-
-    BELTS, per hour
-    From   Outlet  To       PET  PP  Total
-    tip    -       bales  5.000   0  5.000
-    spare  out     empty      0   0      0
-
-    MACHINE LOADS, per hour, counting every pass
-    Machine  PET  PP  Total
-    spare      0   0      0
-
-    BALANCE, per hour
-    Bin          PET  PP  Total
-    bales      5.000   0  5.000
-    empty          0   0      0
-    Total out  5.000   0  5.000
-    Total in   5.000   0  5.000
-
-    LIMITS
-    Verdict  Name   Measure         Must be      Limit    Actual
-    MISSED   empty  content of PP   at most     1.000%         -
-    met      empty  recovery        at most         0%        0%
-    MISSED   bales  recovery of PP  at least        0%         -
-    met      bales  recovery        at least  100.000%  100.000%
-    met      spare  load            at most          0         0
-
-    Highest feed: no limit
-
-    """
   with_tool(() => {
-    expect run_command("-", input: file) == CommandResult { exit_code: 4, stdout }
+    run = run_command("-", input: file)
+    expect rows(run, "LIMITS").has("MISSED empty content of PP at most 1.000% -")
+    expect rows(run, "LIMITS").has("MISSED bales recovery of PP at least 0% -")
+    expect run.stdout.ends_with("\nHighest feed: no limit\n")
+    expect run == saved_report("missing_figures", exit_code: 4)
   })
 }
 

@@ -1,7 +1,7 @@
 // Which names are the same, and which are refused as likely slips.
-import server/scenarios { CommandResult, run_command }
+import server/scenarios { run_command }
 import ../main { with_tool }
-import ./answers { refusal }
+import ./answers { refusal, rows, saved_report }
 
 // Half of the material goes to each bin, so the first recovers 50%.
 test "a material that two feeds type differently has one supply" with scenarios {
@@ -62,34 +62,12 @@ test "names that are only like those refused are accepted" with scenarios {
     bin bales wants PET
     bin Bales wants PET
     """
-  stdout = """
-    YIELD
-    Bin    Wants  Per hour    Purity  Recovery
-    bales  PET       2.000  100.000%   66.667%
-    Bales  PET       2.000   50.000%   33.333%
-
-    BELTS, per hour
-    From   Outlet     To       PET    PTE  Total
-    kerb   -          feed   3.000      0  3.000
-    shops  -          Bales      0  1.000  1.000
-    feed   Feed       bales  2.000      0  2.000
-    feed   feed_back  feed   1.000      0  1.000
-    feed   out        Bales  1.000      0  1.000
-
-    MACHINE LOADS, per hour, counting every pass
-    Machine    PET  PTE  Total
-    feed     4.000    0  4.000
-
-    BALANCE, per hour
-    Bin          PET    PTE  Total
-    bales      2.000      0  2.000
-    Bales      1.000  1.000  2.000
-    Total out  3.000  1.000  4.000
-    Total in   3.000  1.000  4.000
-
-    """
   with_tool(() => {
-    expect run_command("-", input: file) == CommandResult { stdout }
+    run = run_command("-", input: file)
+    expect rows(run, "BELTS").has("feed Feed bales 2.000 0 2.000")
+    expect rows(run, "YIELD").has("bales PET 2.000 100.000% 66.667%")
+    expect rows(run, "YIELD").has("Bales PET 2.000 50.000% 33.333%")
+    expect run == saved_report("similar_names")
   })
 }
 
@@ -118,31 +96,10 @@ test "Totals and Sum are materials, and anything else may be named Total" with s
     bin Total wants PET
     bin residue
     """
-  stdout = """
-    YIELD
-    Bin      Wants  Per hour   Purity  Recovery
-    Total    PET       4.000  75.000%   50.000%
-    residue  -         4.000        -         -
-
-    BELTS, per hour
-    From   Outlet  To         PET  Totals    Sum  Total
-    TOTAL  -       total    6.000   1.000  1.000  8.000
-    total  Total   Total    3.000       0  1.000  4.000
-    total  out     residue  3.000   1.000      0  4.000
-
-    MACHINE LOADS, per hour, counting every pass
-    Machine    PET  Totals    Sum  Total
-    total    6.000   1.000  1.000  8.000
-
-    BALANCE, per hour
-    Bin          PET  Totals    Sum  Total
-    Total      3.000       0  1.000  4.000
-    residue    3.000   1.000      0  4.000
-    Total out  6.000   1.000  1.000  8.000
-    Total in   6.000   1.000  1.000  8.000
-
-    """
   with_tool(() => {
-    expect run_command("-", input: file) == CommandResult { stdout }
+    run = run_command("-", input: file)
+    expect rows(run, "BELTS").has("TOTAL - total 6.000 1.000 1.000 8.000")
+    expect rows(run, "BELTS").has("total Total Total 3.000 0 1.000 4.000")
+    expect run == saved_report("named_total")
   })
 }

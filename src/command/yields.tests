@@ -1,7 +1,8 @@
 // The figures of a report: purity, recovery and what each belt carries.
-import server/scenarios { CommandResult, run_command }
+import server/scenarios { run_command }
 import ../main { with_tool }
 import ../samples { Digit }
+import ./answers { plain_lines, rows, saved_report }
 
 test "a bin that wants several materials counts them together" with scenarios {
   file = """
@@ -12,32 +13,10 @@ test "a bin that wants several materials counts them together" with scenarios {
     bin paper wants OCC, news
     bin residue
     """
-  stdout = """
-    YIELD
-    Bin      Wants     Per hour   Purity  Recovery
-    paper    OCC,news     6.500  98.462%   80.000%
-    residue  -            3.500        -         -
-
-    BELTS, per hour
-    From    Outlet  To        news    OCC   film   Total
-    tip     -       screen   6.000  2.000  2.000  10.000
-    screen  flats   paper    5.400  1.000  0.100   6.500
-    screen  rounds  residue  0.600  1.000  1.900   3.500
-
-    MACHINE LOADS, per hour, counting every pass
-    Machine   news    OCC   film   Total
-    screen   6.000  2.000  2.000  10.000
-
-    BALANCE, per hour
-    Bin         news    OCC   film   Total
-    paper      5.400  1.000  0.100   6.500
-    residue    0.600  1.000  1.900   3.500
-    Total out  6.000  2.000  2.000  10.000
-    Total in   6.000  2.000  2.000  10.000
-
-    """
   with_tool(() => {
-    expect run_command("-", input: file) == CommandResult { stdout }
+    run = run_command("-", input: file)
+    expect rows(run, "YIELD").has("paper OCC,news 6.500 98.462% 80.000%")
+    expect run == saved_report("several_wanted")
   })
 }
 
@@ -74,22 +53,22 @@ test "every material counts, however many there are" (streams: Streams) with sce
   lost = streams.map(stream => stream.tens * (10 - stream.tenths_kept))
   with_tool(() => {
     run = run_command("-d 0 -", input: wide_plant(streams))
-    rows = run.stdout.lines().map(line => line.words().list().join(" "))
+    lines = plain_lines(run.stdout)
     expect run.exit_code == 0
     for m, stream in streams {
-      expect rows[2 + m] == "b{m} m{m} {kept[m]} 100% {10 * stream.tenths_kept}%"
+      expect lines[2 + m] == "b{m} m{m} {kept[m]} 100% {10 * stream.tenths_kept}%"
       only_this = List.filled_by(kept.size, other => if other == m { kept[m] } else { 0 })
-      expect rows.has(with_total("drum o{m} b{m}", only_this))
-      expect rows.has(with_total("b{m}", only_this))
+      expect lines.has(with_total("drum o{m} b{m}", only_this))
+      expect lines.has(with_total("b{m}", only_this))
     }
 
     purity = (200 * lost[0] + lost.sum()) / (2 * lost.sum())
     recovery = 100 - 10 * streams[0].tenths_kept
     shown_purity = if purity == 0 { "<1" } else { "{purity}" }
-    expect rows[2 + streams.size] == "waste m0 {lost.sum()} {shown_purity}% {recovery}%"
-    expect rows.has(with_total("drum again drum", fed))
-    expect rows.has(with_total("drum", fed.map(amount => 2 * amount)))
-    expect rows.last_items(3)
+    expect lines[2 + streams.size] == "waste m0 {lost.sum()} {shown_purity}% {recovery}%"
+    expect lines.has(with_total("drum again drum", fed))
+    expect lines.has(with_total("drum", fed.map(amount => 2 * amount)))
+    expect lines.last_items(3)
       == [with_total("waste", lost), with_total("Total out", fed), with_total("Total in", fed)]
   })
 }
