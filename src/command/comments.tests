@@ -61,6 +61,20 @@ test "a comment that ends at a lone CR doesn't hide the next line" with scenario
   })
 }
 
+test "a lone CR doesn't hide a machine's only listed outlet" with scenarios {
+  file = """
+    feed tip -> screen: PET 1
+    machine screen # the first\r  overs -> bales: PET 80%
+      unders -> residue: rest
+    bin bales wants PET
+    bin residue
+    """
+  with_tool(() => {
+    expect run_command("-", input: file)
+      == refusal(2, "this holds a line break that isn't LF or CR LF")
+  })
+}
+
 // The comment is "СОРТ В… уточнить" in Windows-1251, where В… has the bytes of U+0085 in UTF-8.
 test "a comment in another encoding isn't refused for a line break that isn't there"
     with scenarios {

@@ -18,6 +18,24 @@ test "a material that two feeds type differently has one supply" with scenarios 
   })
 }
 
+test "an accent or an invisible character makes no new name, even after --off" with scenarios {
+  file = """
+    feed kerb -> s\u{e9}p: Gl\u{e4}ser 3
+    feed shops -> residue: Gla\u{308}ser 1
+    machine s\u{e9}\u{200b}p
+      out -> cullet: rest
+      lost -> residue: Gl\u{e4}ser 1/3
+    bin cullet wants Gla\u{308}ser
+    bin residue
+    """
+  with_tool(() => {
+    run = run_command("--off se\u{301}p -", input: file)
+    expect run.stdout.starts_with("Switched off: sép\n")
+    expect rows(run, "YIELD").has("cullet Gläser 3.000 100.000% 75.000%")
+    expect run == saved_report("retyped_names")
+  })
+}
+
 test "a material that's fed with other capitals isn't counted as two" with scenarios {
   two_feeds = """
     bin bales wants PET

@@ -1,6 +1,7 @@
 // The refusal of a layout in which a material can never leave a loop.
 import server/scenarios { CommandResult, run_command }
 import ../main { with_tool }
+import ./answers { rows, saved_report }
 
 test "a layout that traps is refused, with every material and loop, and no report" with scenarios {
   trapping = """
@@ -27,6 +28,47 @@ test "a layout that traps is refused, with every material and loop, and no repor
 
         """,
     }
+  })
+}
+
+test "just the loop's own machines are named, in the order of the file" with scenarios {
+  file = """
+    feed tip -> screen: PET 1, film 1
+    machine screen
+      light -> chute: film 1%
+      out -> bales: rest
+    machine chute
+      on -> blower: rest
+    machine cyclone
+      back -> blower: rest
+    machine blower
+      on -> cyclone: rest
+    bin bales wants PET
+    """
+  with_tool(() => {
+    way_in = "tip -> screen -> chute -> blower"
+    expect run_command("-", input: file) == CommandResult {
+      exit_code: 1,
+      stderr: "sortline: film can never leave the loop of cyclone, blower (it gets there by {way_in})\n",
+    }
+  })
+}
+
+test "a closed loop that nothing reaches is no trap, and is shown as empty" with scenarios {
+  file = """
+    feed tip -> screen: PET 5, film 0
+    machine screen
+      snags -> drum: PET 0, film 1
+      out -> bales: rest
+    machine drum
+      again -> drum: rest
+    bin bales wants PET
+    bin spare wants film
+    """
+  with_tool(() => {
+    run = run_command("-", input: file)
+    expect rows(run, "MACHINE LOADS").has("drum 0 0 0")
+    expect run == saved_report("unreached_loop")
   })
 }
 

@@ -20,6 +20,42 @@ test "a bin that wants several materials counts them together" with scenarios {
   })
 }
 
+test "a loop that drains very slowly gets exact figures, and a trace still shows" with scenarios {
+  file = """
+    feed tip -> a: PET 4, film 0.000001
+    machine a
+      on -> b: rest
+    machine b
+      kept -> bales: PET 0.00000000000000000003, film 1
+      lost -> residue: PET 0.00000000000000000001
+      back -> a: rest
+    bin bales wants PET
+    bin residue
+    """
+  with_tool(() => {
+    run = run_command("-", input: file)
+    expect rows(run, "YIELD").has("bales PET 3.000 >99.999% 75.000%")
+    expect rows(run, "BELTS").has("b kept bales 3.000 <0.001 3.000")
+    expect run == saved_report("slow_loop")
+  })
+}
+
+test "a half is rounded up, and a total is added up before it's rounded" with scenarios {
+  file = """
+    feed tip -> screen: PET 10., film 5/2
+    machine screen
+      overs -> bales: PET .25, film 100%
+      unders -> residue: rest
+    bin bales wants PET
+    bin residue
+    """
+  with_tool(() => {
+    run = run_command("-d 0 -", input: file.replace("\n", "\r\n"))
+    expect rows(run, "BELTS").has("screen overs bales 3 3 5")
+    expect run == saved_report("halves")
+  })
+}
+
 // The two models have only two materials, and two outlets to a machine. Here one machine has any
 // number of both. Material m goes round once more on average, and then ends in bin m or the waste.
 data Stream { tens: Digit, tenths_kept: Digit }
