@@ -3,7 +3,8 @@ import ./samples { line_of }
 // Lines 1 to 3, before those that a test adds.
 const start = "feed in -> m: PET 6, glass 2\nbin a wants glass\nbin b\n"
 
-fn complaint(lines: Str) -> Text {
+// The mistake in a layout of `start` with these lines, as "LINE: MESSAGE", or "none".
+fn mistake_with(lines: Str) -> Text {
   _ = read("{start}{lines}") catch mistake { return "{mistake.line else 0}: {mistake.message}" }
   "none"
 }
@@ -34,22 +35,22 @@ test "gives each material its own network" {
 }
 
 test "fractions have to add up to exactly 1" {
-  expect complaint("machine m\nx -> a: PET 0.1, glass 1/3\ny -> b: PET 0.9, glass 2/3") == "none"
-  expect complaint("machine m\nx -> a: PET 0.6\ny -> b: PET 0.5\nz -> b: rest")
+  expect mistake_with("machine m\nx -> a: PET 0.1, glass 1/3\ny -> b: PET 0.9, glass 2/3") == "none"
+  expect mistake_with("machine m\nx -> a: PET 0.6\ny -> b: PET 0.5\nz -> b: rest")
     == "4: the fractions of PET at m are 10.000% over 100%"
-  expect complaint("machine m\nx -> a: PET 0.999999999999999999999, glass 1")
+  expect mistake_with("machine m\nx -> a: PET 0.999999999999999999999, glass 1")
     == "4: the fractions of PET at m are <0.001% short of 100%, and no outlet takes the rest"
-  expect complaint("machine m\nx -> a: PET 1")
+  expect mistake_with("machine m\nx -> a: PET 1")
     == "4: the fractions of glass at m are 100.000% short of 100%, and no outlet takes the rest"
 }
 
 test "refuses a name that's unknown, or used twice" {
-  expect complaint("") == "1: no machine or bin is named m"
-  expect complaint("machine m\nx -> a: pet 1") == "5: no feed has a material named pet"
-  expect complaint("bin m wants pet") == "4: no feed has a material named pet"
-  expect complaint("bin m wants glass, PP") == "4: no feed has a material named PP"
-  expect complaint("machine a") == "4: the name a is already used on line 2"
-  expect complaint("machine m\nx -> a: PET 1\nx -> b: rest")
+  expect mistake_with("") == "1: no machine or bin is named m"
+  expect mistake_with("machine m\nx -> a: pet 1") == "5: no feed has a material named pet"
+  expect mistake_with("bin m wants pet") == "4: no feed has a material named pet"
+  expect mistake_with("bin m wants glass, PP") == "4: no feed has a material named PP"
+  expect mistake_with("machine a") == "4: the name a is already used on line 2"
+  expect mistake_with("machine m\nx -> a: PET 1\nx -> b: rest")
     == "6: m has an outlet of this name on line 5"
 }
 
@@ -140,7 +141,7 @@ test "the first feed that lists a total is refused, however it's typed" (entries
 }
 
 test "capitals tell feeds, machines, bins and outlets apart" {
-  expect complaint("""
+  expect mistake_with("""
     feed IN -> M: PET 1
     machine m
       x -> a: PET 1
@@ -153,13 +154,13 @@ test "capitals tell feeds, machines, bins and outlets apart" {
 }
 
 test "refuses belts that make no sense" {
-  expect complaint("machine m") == "4: m has no outlets"
-  expect complaint("machine m\nbin c\nx -> a: rest") == "6: the outlet x isn't under a machine"
-  expect complaint("machine m\nfeed f -> a: PET 1\nx -> a: rest")
+  expect mistake_with("machine m") == "4: m has no outlets"
+  expect mistake_with("machine m\nbin c\nx -> a: rest") == "6: the outlet x isn't under a machine"
+  expect mistake_with("machine m\nfeed f -> a: PET 1\nx -> a: rest")
     == "6: the outlet x isn't under a machine"
-  expect complaint("machine m\nx -> in: rest")
+  expect mistake_with("machine m\nx -> in: rest")
     == "5: in is a feed, and a belt has to lead to a machine or a bin"
-  expect complaint("machine m\nx -> a: rest\ny -> b: rest")
+  expect mistake_with("machine m\nx -> a: rest\ny -> b: rest")
     == "6: the rest of m is already taken on line 5"
 }
 
@@ -191,7 +192,7 @@ test "refuses a limit on what the layout doesn't have" {
     ("b: purity", "b wants nothing, so it has no purity"),
     ("b: recovery", "b wants nothing, so it has no recovery"),
   )
-  expect complaint("machine m\nlimit {limit} at most 1/2\nx -> a: rest") == "5: {message}"
+  expect mistake_with("machine m\nlimit {limit} at most 1/2\nx -> a: rest") == "5: {message}"
 }
 
 // n has an outlet that's named rest, but none that takes the rest.

@@ -1,5 +1,6 @@
 // A small plant, its file and its whole report, worked out by Cramer's rule in whole numbers.
 // It uses none of the program's code, so that a mistake there can't be in both.
+// src/command/exact_model.tests compares the command with it.
 import random
 
 // Stations 0 to 2 are bins, 3 to 5 are machines, and 6 and 7 are feeds.
@@ -396,7 +397,8 @@ fn nearest(top: i128, bottom: i128, decimals: Int) -> i128 {
   (2 * top * one(decimals) + bottom) / (2 * bottom)
 }
 
-fn with_point(units: i128, decimals: Int) -> Text {
+// Writes so many units of the last decimal place.
+pub fn with_point(units: i128, decimals: Int) -> Text {
   if decimals == 0 { return "{units}" }
   "{units / one(decimals)}.{Int(units % one(decimals)).zero_pad(decimals)}"
 }

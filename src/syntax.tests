@@ -1,3 +1,4 @@
+import ./model { with_point }
 import ./samples { number }
 
 fn statements(text: Str) -> List<Statement> { read(text).map(line => line.statement) }
@@ -12,7 +13,8 @@ fn limit(name: Str, measure: Measure, list: [Text], direction: Direction, bound:
   :limit(Limit { name, measure, materials: names(list), direction, bound: number(bound) })
 }
 
-fn complaint(line: Str) -> Text {
+// What's wrong with a line that's read by itself, or "none".
+fn problem_in(line: Str) -> Text {
   _ = read(line) catch mistake { return mistake.message }
   "none"
 }
@@ -163,11 +165,11 @@ test "in a comment that isn't UTF-8, only CR, VT and FF can be stray line breaks
 }
 
 test "says what form a line should have" {
-  expect complaint("machine big screen") == "expected 'machine NAME'"
-  expect complaint("bin a wants") == "expected 'bin NAME' or 'bin NAME wants MATERIAL, ...'"
-  expect complaint(each("feed a", "feed a -> b")) == "expected '{feed_form}'"
-  expect complaint(each("a -> b", "-> b: rest", "a b -> c: rest")) == "expected '{outlet_form}'"
-  expect complaint("screen a") == "expected a feed, a machine, a bin, a limit or '{outlet_form}'"
+  expect problem_in("machine big screen") == "expected 'machine NAME'"
+  expect problem_in("bin a wants") == "expected 'bin NAME' or 'bin NAME wants MATERIAL, ...'"
+  expect problem_in(each("feed a", "feed a -> b")) == "expected '{feed_form}'"
+  expect problem_in(each("a -> b", "-> b: rest", "a b -> c: rest")) == "expected '{outlet_form}'"
+  expect problem_in("screen a") == "expected a feed, a machine, a bin, a limit or '{outlet_form}'"
 }
 
 // Each row is the ways to type one letter. No row looks like another.
@@ -226,14 +228,14 @@ test "a name is what she sees, wherever it stands and however it's typed" (typin
     :bin(name, names([name])),
     limit(name, :load, [name], :at_most, "1"),
   ]
-  expect complaint("feed a -> b: {name} 1, {text} 2") == "{name} is listed twice"
-  expect complaint("bin a wants {name}, {text}") == "{name} is listed twice"
+  expect problem_in("feed a -> b: {name} 1, {text} 2") == "{name} is listed twice"
+  expect problem_in("bin a wants {name}, {text}") == "{name} is listed twice"
 }
 
 test "an invisible character is no name, and doesn't disguise a bad one" {
   invisible = each(invisibles[1..])
-  expect complaint("bin {invisible}") == "a name is missing"
-  expect complaint("bin a-{invisible}>b").starts_with("'a->b' isn't a name")
+  expect problem_in("bin {invisible}") == "a name is missing"
+  expect problem_in("bin a-{invisible}>b").starts_with("'a->b' isn't a name")
 }
 
 // Under a machine or not, and whether or not its amounts could be fractions.
@@ -250,23 +252,23 @@ test "a feed with no name is told so, however the word is typed" (
 }
 
 test "refuses a bad name" {
-  expect complaint("a -> : rest") == "a name is missing"
+  expect problem_in("a -> : rest") == "a name is missing"
   name = each("b c", "b,c", "b->c", "b\u{1b}c", "b\u{202e}c")
-  expect complaint("a -> {name}: rest").starts_with("'{name}' isn't a name")
+  expect problem_in("a -> {name}: rest").starts_with("'{name}' isn't a name")
 }
 
 test "refuses a bad number" {
   rate = each("-1", "5%", "lots")
-  expect complaint("feed a -> b: PET {rate}") == "'{rate}' isn't an amount per hour, such as 2.5"
+  expect problem_in("feed a -> b: PET {rate}") == "'{rate}' isn't an amount per hour, such as 2.5"
   fraction = each("90", "100.1%", "4/3", "-0.5", "%", "1/0")
-  expect complaint("a -> b: PET {fraction}")
+  expect problem_in("a -> b: PET {fraction}")
     == "'{fraction}' isn't a fraction from 0 to 1, such as 0.25, 25% or 1/4"
 }
 
 test "refuses a bad list, such as one with a decimal comma" {
   list = each("", "PET", "PET 2,5", "PET 2,", "PET 2 glass 3")
-  expect complaint("feed a -> b: {list}").starts_with("expected a material and an amount per hour")
-  expect complaint("feed a -> b: PET 1, PET 2") == "PET is listed twice"
+  expect problem_in("feed a -> b: {list}").starts_with("expected a material and an amount per hour")
+  expect problem_in("feed a -> b: PET 1, PET 2") == "PET is listed twice"
 }
 
 test "a bin wants its materials in the order written, however they're spaced" {
@@ -276,9 +278,9 @@ test "a bin wants its materials in the order written, however they're spaced" {
 }
 
 test "refuses a bad list of wanted materials" {
-  expect complaint("bin a wants {each("PET,", ",PET", "PET,,PP", ",")}") == "a name is missing"
-  expect complaint("bin a wants PET PP").starts_with("'PET PP' isn't a name")
-  expect complaint("bin a wants PET, PP, PET") == "PET is listed twice"
+  expect problem_in("bin a wants {each("PET,", ",PET", "PET,,PP", ",")}") == "a name is missing"
+  expect problem_in("bin a wants PET PP").starts_with("'PET PP' isn't a name")
+  expect problem_in("bin a wants PET, PP, PET") == "PET is listed twice"
 }
 
 test "reads each kind of limit" {
@@ -321,40 +323,36 @@ test "refuses a limit of the wrong form" {
     "a: load at most",
     "a: purity at least 95 %",
   )
-  expect complaint("limit {rest}") == "expected '{limit_form}'"
+  expect problem_in("limit {rest}") == "expected '{limit_form}'"
 }
 
 test "refuses a measure that doesn't exist" {
   measure =
     each("", "Load", "yield", "content", "content of", "load of", "load PET", "purity of PET")
-  expect complaint("limit a: {measure} at most 1").starts_with("a measure is ")
+  expect problem_in("limit a: {measure} at most 1").starts_with("a measure is ")
 }
 
 test "refuses a limit's bad direction, list or number" {
   load = each("load", "load of PET")
-  expect complaint("limit a: {load} at least 1") == "a load takes only 'at most'"
-  expect complaint("limit a: {load} at most 5%").starts_with("'5%' isn't an amount per hour")
-  expect complaint("limit a: load of PET, PET at most 1") == "PET is listed twice"
-  expect complaint("limit a: load of PET, at most 1") == "a name is missing"
-  expect complaint("limit a: load of PET PP at most 1").starts_with("'PET PP' isn't a name")
+  expect problem_in("limit a: {load} at least 1") == "a load takes only 'at most'"
+  expect problem_in("limit a: {load} at most 5%").starts_with("'5%' isn't an amount per hour")
+  expect problem_in("limit a: load of PET, PET at most 1") == "PET is listed twice"
+  expect problem_in("limit a: load of PET, at most 1") == "a name is missing"
+  expect problem_in("limit a: load of PET PP at most 1").starts_with("'PET PP' isn't a name")
 
   share = each("purity", "recovery", "content of PET", "recovery of PET")
   bound = each("95", "100.1%", "-1", "0,5", "1/0", "4/3")
-  expect complaint("limit a: {share} at most {bound}").starts_with("'{bound}' isn't a share")
+  expect problem_in("limit a: {share} at most {bound}").starts_with("'{bound}' isn't a share")
 }
 
 type Thousandths = Int where 0 <= it <= 1000
-
-fn with_places(units: Int, places: Int) -> Text {
-  "{units / Int.pow(10, places)}.{(units % Int.pow(10, places)).zero_pad(places)}"
-}
 
 test "a bin's limit is the share that she meant, or she's told to write its %" (
   meant: Thousandths,
 ) {
   measure = each("purity", "recovery", "content of PET", "recovery of PET")
   start = "limit a: {measure} {each(Direction.all).words}"
-  (percent, decimal) = (with_places(meant, 1), with_places(meant, 3))
+  (percent, decimal) = (with_point(meant, 1), with_point(meant, 3))
   unmarked = [percent, percent.trim_suffix("0"), percent.trim_suffix(".0"), decimal, decimal[1..]]
   for written in ["{percent}%", "{meant}/1000", "{meant}/10%"] {
     expect statements("{start} {written}") is [:limit(stated)] and stated.bound == number(decimal)
@@ -366,7 +364,7 @@ test "a bin's limit is the share that she meant, or she's told to write its %" (
     if number(written).is_zero() {
       expect statements("{start} {written}{comment}") is [:limit(stated)] and stated.bound.is_zero()
     } else {
-      expect complaint("{start} {written}{comment}").contains("write a percentage, with its %")
+      expect problem_in("{start} {written}{comment}").contains("write a percentage, with its %")
     }
   }
 }
