@@ -1,7 +1,7 @@
 // Judges the steady flow against the layout's limits. Nothing here is rounded.
 import ./layout { Layout, Limit }
 import ./ratio { Fraction, Ratio }
-import ./yields { Tally, inflow_of, supply_of, whole_inflow }
+import ./yields { Tally, exact_inflow_of, exact_supply_of, exact_whole_inflow }
 
 part proofs/limits
 
@@ -12,11 +12,11 @@ pub data Verdict { limit: Limit, actual: Ratio?, is_met: Bool }
 pub spec fn exact_figure(layout: Layout, tallies: [Tally], limit: Limit) -> Fraction? {
   station = try layout.stations.get(limit.station)
   materials = if limit.materials.is_empty() { station.wanted } else { limit.materials }
-  part = inflow_of(tallies, limit.station, materials)
-  whole = whole_inflow(tallies, limit.station)
+  part = exact_inflow_of(tallies, limit.station, materials)
+  whole = exact_whole_inflow(tallies, limit.station)
   match limit.measure {
     :purity | :content => share_of(part, whole)
-    :recovery => share_of(part, supply_of(tallies, materials))
+    :recovery => share_of(part, exact_supply_of(tallies, materials))
     :load => if limit.materials.is_empty() { whole } else { part }
   }
 }
@@ -69,8 +69,8 @@ fn measure(layout: Layout, tallies: [Tally], limit: Limit) -> Ratio? {
   match limit.measure {
     :purity | :content => yields.content(tallies, station, materials)
     :recovery => yields.recovery(tallies, station, materials)
-    :load if limit.materials.is_empty() => yields.all_entering(tallies, station)
-    :load => yields.entering(tallies, station, materials)
+    :load if limit.materials.is_empty() => yields.whole_inflow(tallies, station)
+    :load => yields.inflow_of(tallies, station, materials)
   }
 }
 

@@ -40,7 +40,7 @@ pub spec fn Network.outflow(self, flows: Flows, station: Int) -> Int {
 }
 
 // What enters the plant, and what leaves it.
-pub spec fn Network.fed(self, flows: Flows) -> Int {
+pub spec fn Network.supply(self, flows: Flows) -> Int {
   carried(@belts, flows.parts, belt => @stations.get(belt.from) == :feed)
 }
 
@@ -67,40 +67,53 @@ pub spec fn Network.is_steady(self, flows: Flows) -> Bool {
 // For each material, what enters the plant equals what leaves it.
 pub proof fn steady_flow_is_conserved(network: Network, flows: Flows) {
   require network.is_steady(flows)
-  claim network.fed(flows) == network.binned(flows)
+  claim network.supply(flows) == network.binned(flows)
 
   is_machine = network.stations.map(kind => kind == :machine)
   machines_balance_together(network, flows, is_machine, is_machine.size)
-  prove network.fed(flows) + leaving(network, flows, is_machine, is_machine.size)
+  prove network.supply(flows) + group_outflow(network, flows, is_machine, is_machine.size)
     == carried(network.belts, flows.parts, _ => true)
-  prove network.binned(flows) + entering(network, flows, is_machine, is_machine.size)
+  prove network.binned(flows) + group_inflow(network, flows, is_machine, is_machine.size)
     == carried(network.belts, flows.parts, _ => true)
 }
 
-// What enters a station and what leaves it, in parts.
-pub data Load { inflow: Nat, outflow: Nat }
-
-pub fn Network.loads(self, flows: Flows) -> List<Load> {
+// What enters each station, in parts.
+pub fn Network.inflows(self, flows: Flows) -> List<Nat> {
   require flows.parts.size == @belts.size
   claim result.size == @stations.size
-  claim every station, load in result {
-    load.inflow.value() == @inflow(flows, station)
-      and load.outflow.value() == @outflow(flows, station)
+  claim every station, parts in result { parts.value() == @inflow(flows, station) }
+
+  @totals_by(flows, belt => belt.to)
+}
+
+// What leaves each station, in parts.
+fn Network.outflows(self, flows: Flows) -> List<Nat> {
+  require flows.parts.size == @belts.size
+  claim result.size == @stations.size
+  claim every station, parts in result { parts.value() == @outflow(flows, station) }
+
+  @totals_by(flows, belt => belt.from)
+}
+
+// Adds what each belt carries to the total of the station at one of its ends.
+fn Network.totals_by(self, flows: Flows, end: pure fn(Belt) -> Size) -> List<Nat> {
+  require flows.parts.size == @belts.size
+  claim result.size == @stations.size
+  claim every station, total in result {
+    total.value() == carried(@belts, flows.parts, belt => end(belt) == station)
   }
 
-  var loads = List.filled(@stations.size, Load { inflow: Nat.zero(), outflow: Nat.zero() })
+  var totals = List.filled(@stations.size, Nat.zero())
   for b, belt in @belts {
-    invariant every station, load in loads {
-      load.inflow.value() == carried(@belts[..b], flows.parts, done => done.to == station)
-        and load.outflow.value() == carried(@belts[..b], flows.parts, done => done.from == station)
+    invariant every station, total in totals {
+      total.value() == carried(@belts[..b], flows.parts, done => end(done) == station)
     }
 
-    proof one_more_belt(@belts, flows.parts, b, @stations.size)
-    loads[belt.to].inflow = loads[belt.to].inflow.add(flows.parts[b])
-    loads[belt.from].outflow = loads[belt.from].outflow.add(flows.parts[b])
+    proof one_more_belt(@belts, flows.parts, b, @stations.size, end)
+    totals[end(belt)] = totals[end(belt)].add(flows.parts[b])
   }
 
-  loads
+  totals
 }
 
 // Checks a solver's answer, exactly.
@@ -108,15 +121,15 @@ pub fn Network.accepts(self, flows: Flows) -> Bool {
   claim result == @is_steady(flows)
 
   if flows.parts.size != @belts.size or flows.scale.is_zero() { return false }
-  loads = @loads(flows)
+  inflows = @inflows(flows)
   for b, belt in @belts {
-    whole = if @stations[belt.from] == :feed { flows.scale } else { loads[belt.from].inflow }
+    whole = if @stations[belt.from] == :feed { flows.scale } else { inflows[belt.from] }
     due = belt.amount.numerator.mul(whole)
     if due.compare(flows.parts[b].mul(belt.amount.denominator)) != 0 { return false }
   }
 
-  for station, load in loads {
-    if @stations[station] == :machine and load.inflow.compare(load.outflow) != 0 { return false }
+  for station, outflow in @outflows(flows) {
+    if @stations[station] == :machine and inflows[station].compare(outflow) != 0 { return false }
   }
 
   true

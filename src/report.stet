@@ -40,7 +40,7 @@ fn yield_table(layout: Layout, tallies: [Tally], decimals: u8) -> Text {
   var rows: List<Row> = [["Bin", "Wants", "Per hour", "Purity", "Recovery"]]
   for bin, station in layout.stations {
     if station.kind != :bin { continue }
-    total = figures.amount(yields.all_entering(tallies, bin), decimals)
+    total = figures.amount(yields.whole_inflow(tallies, bin), decimals)
     if station.wanted.is_empty() {
       rows.push([station.name, no_figure, total, no_figure, no_figure])
     } else {
@@ -78,7 +78,7 @@ fn balance_table(layout: Layout, tallies: [Tally], decimals: u8) -> Text {
   var rows: List<Row> = [material_heading(["Bin"], layout)]
   rows.append(station_rows(layout, tallies, :bin, decimals))
   rows.push(material_row(["Total out"], tallies.map(tally => tally.binned()), decimals))
-  rows.push(material_row(["Total in"], tallies.map(tally => tally.fed()), decimals))
+  rows.push(material_row(["Total in"], tallies.map(tally => tally.supply()), decimals))
   section("BALANCE, per hour", rows, name_columns: 1)
 }
 
@@ -108,7 +108,7 @@ fn measured(measure: Measure, value: Ratio, decimals: u8) -> Text {
 }
 
 fn highest_feed_line(layout: Layout, tallies: [Tally], verdicts: [Verdict], decimals: u8) -> Text {
-  supply = ratio.sum(tallies.map(tally => tally.fed()))
+  supply = ratio.sum(tallies.map(tally => tally.supply()))
   highest = limits.highest_feed(verdicts, supply) else return "Highest feed: no limit\n"
   per_hour = figures.amount_rounded_down(highest.per_hour, decimals)
   machines = highest.machines.map(machine => layout.stations[machine].name)
@@ -120,7 +120,7 @@ fn station_rows(layout: Layout, tallies: [Tally], kind: Kind, decimals: u8) -> L
   var rows = List<Row>()
   for number, station in layout.stations {
     if station.kind != kind { continue }
-    rows.push(material_row([station.name], tallies.map(tally => tally.entering(number)), decimals))
+    rows.push(material_row([station.name], tallies.map(tally => tally.inflow(number)), decimals))
   }
 
   rows

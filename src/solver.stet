@@ -12,7 +12,7 @@ pub type Outcome = steady(Flows) | trapped(List<Trap>)
 
 pub fn settle(network: Network) -> Outcome {
   claim if result is :steady(flows) {
-    network.is_steady(flows) and network.fed(flows) == network.binned(flows)
+    network.is_steady(flows) and network.supply(flows) == network.binned(flows)
   }
 
   claim if result is :trapped(found) {

@@ -1,6 +1,8 @@
 // Finds the loops that a material reaches and can never leave.
 import graph
-import ./network { Belt, Flows, Network, carried, entering, leaving, machines_balance_together }
+import ./network {
+  Belt, Flows, Network, carried, group_inflow, group_outflow, machines_balance_together,
+}
 
 part proofs/traps
 

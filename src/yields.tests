@@ -13,10 +13,10 @@ fn sorted(rate: Str, again: Str, kept: Str, lost: Str) -> Tally {
 
 test "recovery is out of the supply, and not out of what the machine handles" {
   tally = sorted("10", "0.5", "0.4", "0.1")
-  expect tally.entering(1) == number("20") and tally.on_belt(1) == number("10")
+  expect tally.inflow(1) == number("20") and tally.on_belt(1) == number("10")
   expect recovery([tally], 2, Set.of([0])) == number("0.8")
     and recovery([tally], 3, Set.of([0])) == number("0.2")
-  expect tally.fed() == number("10") and tally.binned() == number("10")
+  expect tally.supply() == number("10") and tally.binned() == number("10")
 }
 
 test "the supply is that of all the feeds, and a bin holds what all its belts bring" {

@@ -16,8 +16,8 @@ proof fn nothing_enters(network: Network, machines: Set<Int>, flows: Flows, b: I
 
   inward =
     carried(belts, flows.parts, belt => machines.has(belt.to) and not machines.has(belt.from))
-  prove entering(network, flows, group, group.size)
-    == leaving(network, flows, group, group.size) + inward
+  prove group_inflow(network, flows, group, group.size)
+    == group_outflow(network, flows, group, group.size) + inward
   prove flows.parts[b].value() <= inward
 }
 

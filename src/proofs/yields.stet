@@ -5,23 +5,26 @@ proof fn bin_holds_part_of_supply(tallies: [Tally], bin: Size, materials: Set<Si
     m < tallies.size and tallies[m].network.stations.get(bin) == :bin
   }
 
-  claim ratio.is_part_of(inflow_of(tallies, bin, materials), supply_of(tallies, materials))
+  claim ratio.is_part_of(
+    exact_inflow_of(tallies, bin, materials),
+    exact_supply_of(tallies, materials),
+  )
 
   prove every m in materials.keys() {
-    ratio.is_part_of(tallies[m].inflow(bin), tallies[m].supplied())
+    ratio.is_part_of(tallies[m].exact_inflow(bin), tallies[m].exact_supply())
   } by {
     bin_holds_part_of_one_supply(tallies[m], bin)
   }
 
   ratio.smaller_terms_smaller_sum(
-    terms_at(tallies.map(tally => tally.inflow(bin)), materials.keys()),
-    terms_at(tallies.map(tally => tally.supplied()), materials.keys()),
+    terms_at(tallies.map(tally => tally.exact_inflow(bin)), materials.keys()),
+    terms_at(tallies.map(tally => tally.exact_supply()), materials.keys()),
   )
 }
 
 proof fn bin_holds_part_of_one_supply(tally: Tally, bin: Size) {
   require tally.network.stations.get(bin) == :bin
-  claim ratio.is_part_of(tally.inflow(bin), tally.supplied())
+  claim ratio.is_part_of(tally.exact_inflow(bin), tally.exact_supply())
 
   steady_flow_is_conserved(tally.network, tally.flows)
 
