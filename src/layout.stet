@@ -1,9 +1,10 @@
 // Joins the lines of a file into a plant, and refuses one whose parts don't fit together.
 import unicode
 import ./figures
+import ./measures { LimitKind }
 import ./network { Kind, Network }
 import ./ratio { Fraction, Ratio, exact_sum }
-import ./syntax { Direction, Line, Measure, Mistake, Share }
+import ./syntax { Line, Mistake, Share }
 
 part layout_rules, switching, proofs/switching
 
@@ -37,14 +38,7 @@ pub data Belt { from: Size, outlet: Text?, to: Size, share: Share, line: Int }
 
 pub data Material { name: Text, network: Network }
 
-// If it lists no materials, a bin's limit is on those that it wants, and a machine's on all.
-pub data Limit {
-  station: Size,
-  measure: Measure,
-  materials: Set<Size>,
-  direction: Direction,
-  bound: Ratio,
-}
+pub data Limit { station: Size, kind: LimitKind<Size>, bound: Ratio }
 
 // The number of each station, or of each material, by its name.
 type Numbers = Map<Text, Size>
@@ -272,29 +266,42 @@ fn read_limits(
   for Line { number: line, statement } in lines {
     :limit(written) = statement else continue
     station = find_station(numbers, written.name, line)
-    if misfit(written, stations[station]) is some(message) { fail Mistake { line, message } }
-    limits.push(Limit {
-      station,
-      measure: written.measure,
-      materials: find_materials(materials, written.materials, line),
-      direction: written.direction,
-      bound: written.bound,
-    })
+    if misfit(written.kind, stations[station]) is some(message) { fail Mistake { line, message } }
+    kind = with_material_numbers(written.kind, materials, line)
+    limits.push(Limit { station, kind, bound: written.bound })
   }
 
   limits
 }
 
-// Says why the station has no such measure, or returns none if it has.
-fn misfit(limit: syntax.Limit, station: Station) -> Text? {
+// Says why the station can't have this kind of limit, or returns none if it can.
+fn misfit(kind: LimitKind<Text>, station: Station) -> Text? {
   match station.kind {
     :feed => "{station.name} is a feed, and a limit has to be on a machine or a bin"
-    :machine if limit.measure != :load =>
-      "{station.name} is a machine, which has no {limit.measure.name}"
-    :bin if limit.measure == :load => "{station.name} is a bin, which has no load"
-    :bin if limit.materials.is_empty() and station.wanted.is_empty() =>
-      "{station.name} wants nothing, so it has no {limit.measure.name}"
+    :machine if kind is :bin_share(share, _) =>
+      "{station.name} is a machine, which has no {share.word()}"
+    :bin if kind is :machine_load(_) => "{station.name} is a bin, which has no load"
+    :bin
+      if kind is :bin_share(share, _)
+        and share is :purity | :recovery
+        and station.wanted.is_empty() => "{station.name} wants nothing, so it has no {share.word()}"
     :machine | :bin => none
+  }
+}
+
+fn with_material_numbers(kind: LimitKind<Text>, materials: Numbers, line: Int) -> LimitKind<Size> {
+  proved require is_numbered_in_order(materials)
+  claim if succeeds { is_same_kind(result, kind, materials.keys()) }
+
+  match kind {
+    :bin_share(:purity, direction) => :bin_share(:purity, direction)
+    :bin_share(:recovery, direction) => :bin_share(:recovery, direction)
+    :bin_share(:content_of(names), direction) =>
+      :bin_share(:content_of(find_materials(materials, names, line)), direction)
+    :bin_share(:recovery_of(names), direction) =>
+      :bin_share(:recovery_of(find_materials(materials, names, line)), direction)
+    :machine_load(:whole) => :machine_load(:whole)
+    :machine_load(:of(names)) => :machine_load(:of(find_materials(materials, names, line)))
   }
 }
 

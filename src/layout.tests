@@ -173,7 +173,10 @@ test "a limit can stand on any line, and changes no network" {
   at = each(0..=lines.size)
   layout = read((lines[..at] + ["limit m: load of glass, PET at most 9"] + lines[at..]).join("\n"))
   expect layout.materials == read(lines.join("\n")).materials
-  expect layout.limits is [limit] and limit.station == 3 and limit.materials.keys() == [1, 0]
+  expect layout.limits is [limit]
+    and limit.station == 3
+    and limit.kind is :machine_load(:of(materials))
+    and materials.keys() == [1, 0]
 }
 
 test "refuses a limit on what the layout doesn't have" {

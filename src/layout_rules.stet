@@ -205,17 +205,40 @@ pub spec fn states(
   materials: [Text],
 ) -> Bool {
   is_named(stations, limit.station, written.name)
-    and limit.measure == written.measure
-    and stand_for(limit.materials, written.materials, materials)
-    and limit.direction == written.direction
+    and is_same_kind(limit.kind, written.kind, materials)
     and identical(limit.bound, written.bound)
     and has_measure(stations[limit.station], limit)
 }
 
+// They have the same measure, materials and direction.
+pub spec fn is_same_kind(
+  kind: LimitKind<Size>,
+  written: LimitKind<Text>,
+  materials: [Text],
+) -> Bool {
+  match kind {
+    :bin_share(share, direction) => written is :bin_share(named, stated)
+      and direction == stated
+      and match share {
+        :purity => named is :purity
+        :recovery => named is :recovery
+        :content_of(numbers) => named is :content_of(names) and stand_for(numbers, names, materials)
+        :recovery_of(numbers) =>
+          named is :recovery_of(names) and stand_for(numbers, names, materials)
+      }
+    :machine_load(:whole) => written is :machine_load(:whole)
+    :machine_load(:of(numbers)) =>
+      written is :machine_load(:of(names)) and stand_for(numbers, names, materials)
+  }
+}
+
 // Only a machine has a load. The other measures are a bin's, and need some material to be about.
 pub spec fn has_measure(station: Station, limit: Limit) -> Bool {
-  if limit.measure == :load { return station.kind == :machine }
-  station.kind == :bin and limit.materials.size + station.wanted.size > 0
+  match limit.kind {
+    :machine_load(_) => station.kind == :machine
+    :bin_share(:purity | :recovery, _) => station.kind == :bin and station.wanted.size > 0
+    :bin_share(:content_of(_) | :recovery_of(_), _) => station.kind == :bin
+  }
 }
 
 // Looking up a name gives the station that has it.

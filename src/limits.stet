@@ -10,15 +10,24 @@ pub data Verdict { limit: Limit, actual: Ratio?, is_met: Bool }
 
 // The figure that a limit is about, if it exists.
 pub spec fn exact_figure(layout: Layout, tallies: [Tally], limit: Limit) -> Fraction? {
-  station = try layout.stations.get(limit.station)
-  materials = if limit.materials.is_empty() { station.wanted } else { limit.materials }
-  part = exact_inflow_of(tallies, limit.station, materials)
-  whole = exact_whole_inflow(tallies, limit.station)
-  match limit.measure {
-    :purity | :content => share_of(part, whole)
-    :recovery => share_of(part, exact_supply_of(tallies, materials))
-    :load => if limit.materials.is_empty() { whole } else { part }
+  at = limit.station
+  station = try layout.stations.get(at)
+  match limit.kind {
+    :bin_share(:purity, _) => exact_content(tallies, at, station.wanted)
+    :bin_share(:recovery, _) => exact_recovery(tallies, at, station.wanted)
+    :bin_share(:content_of(materials), _) => exact_content(tallies, at, materials)
+    :bin_share(:recovery_of(materials), _) => exact_recovery(tallies, at, materials)
+    :machine_load(:whole) => exact_whole_inflow(tallies, at)
+    :machine_load(:of(materials)) => exact_inflow_of(tallies, at, materials)
   }
+}
+
+pub spec fn exact_content(tallies: [Tally], bin: Int, materials: Set<Size>) -> Fraction? {
+  share_of(exact_inflow_of(tallies, bin, materials), exact_whole_inflow(tallies, bin))
+}
+
+pub spec fn exact_recovery(tallies: [Tally], bin: Int, materials: Set<Size>) -> Fraction? {
+  share_of(exact_inflow_of(tallies, bin, materials), exact_supply_of(tallies, materials))
 }
 
 pub spec fn share_of(part: Fraction, whole: Fraction) -> Fraction? {
@@ -27,9 +36,9 @@ pub spec fn share_of(part: Fraction, whole: Fraction) -> Fraction? {
 
 pub spec fn satisfies(figure: Fraction, limit: Limit) -> Bool {
   excess = figure.minus(limit.bound.exact()).top
-  match limit.direction {
-    :at_least => excess >= 0
-    :at_most => excess <= 0
+  match limit.kind {
+    :bin_share(_, :at_least) => excess >= 0
+    :bin_share(_, :at_most) | :machine_load(_) => excess <= 0
   }
 }
 
@@ -44,7 +53,7 @@ pub fn judge(layout: Layout, tallies: [Tally], limit: Limit) -> Verdict {
 
   actual = measure(layout, tallies, limit)
   proof judged_in_either_form(actual, figure, limit)
-  is_met = actual is some(value) and match limit.direction {
+  is_met = actual is some(value) and match limit.kind.direction() {
     :at_least => value.compare(limit.bound) >= 0
     :at_most => value.compare(limit.bound) <= 0
   }
@@ -65,12 +74,13 @@ fn measure(layout: Layout, tallies: [Tally], limit: Limit) -> Ratio? {
 
   station = limit.station
   wanted = layout.stations[station].wanted
-  materials = if limit.materials.is_empty() { wanted } else { limit.materials }
-  match limit.measure {
-    :purity | :content => yields.content(tallies, station, materials)
-    :recovery => yields.recovery(tallies, station, materials)
-    :load if limit.materials.is_empty() => yields.whole_inflow(tallies, station)
-    :load => yields.inflow_of(tallies, station, materials)
+  match limit.kind {
+    :bin_share(:purity, _) => yields.content(tallies, station, wanted)
+    :bin_share(:recovery, _) => yields.recovery(tallies, station, wanted)
+    :bin_share(:content_of(materials), _) => yields.content(tallies, station, materials)
+    :bin_share(:recovery_of(materials), _) => yields.recovery(tallies, station, materials)
+    :machine_load(:whole) => yields.whole_inflow(tallies, station)
+    :machine_load(:of(materials)) => yields.inflow_of(tallies, station, materials)
   }
 }
 
@@ -84,7 +94,7 @@ pub spec fn Verdict.overload(self, load: Ratio, supply: Ratio, feed: Ratio) -> I
 }
 
 pub spec fn Verdict.is_missed_at(self, supply: Ratio, feed: Ratio) -> Bool {
-  @limit.measure == :load and @actual is some(load) and @overload(load, supply, feed) > 0
+  @limit.kind is :machine_load(_) and @actual is some(load) and @overload(load, supply, feed) > 0
 }
 
 pub spec fn Verdict.is_full_at(self, supply: Ratio, feed: Ratio) -> Bool {
@@ -92,7 +102,7 @@ pub spec fn Verdict.is_full_at(self, supply: Ratio, feed: Ratio) -> Bool {
 }
 
 pub spec fn Verdict.is_loaded(self) -> Bool {
-  @limit.measure == :load and @actual is some(load) and not load.is_zero()
+  @limit.kind is :machine_load(_) and @actual is some(load) and not load.is_zero()
 }
 
 // `supply` is today's total, at which the verdicts were reached. Returns none if there's no limit.
@@ -147,7 +157,7 @@ fn Verdict.feed_allowed(self, supply: Ratio) -> Ratio? {
     }
   }
 
-  if @limit.measure != :load { return none }
+  if @limit.kind is not :machine_load(_) { return none }
   (load, scaled_bound) = (try @actual, @limit.bound.mul(supply))
   allowed = try scaled_bound.checked_div(load)
   spec exact_bound = @limit.bound.exact().times(supply.exact())

@@ -3,10 +3,10 @@ import unicode
 import ./figures
 import ./layout { Layout }
 import ./limits { Verdict }
+import ./measures { LimitKind }
 import ./network { Kind }
 import ./plant { TrappedMaterial }
 import ./ratio { Ratio }
-import ./syntax { Measure }
 import ./yields { Tally }
 
 // This stands for a figure that doesn't exist, such as the purity of an empty bin.
@@ -23,7 +23,7 @@ pub fn results(layout: Layout, tallies: [Tally], verdicts: [Verdict], decimals: 
   ]
   if switched_off_line(layout) is some(line) { sections.insert(0, "{line}\n") }
   if not verdicts.is_empty() { sections.push(limit_table(layout, verdicts, decimals)) }
-  if verdicts.any(verdict => verdict.limit.measure == :load) {
+  if verdicts.any(verdict => verdict.limit.kind is :machine_load(_)) {
     sections.push(highest_feed_line(layout, tallies, verdicts, decimals))
   }
 
@@ -85,26 +85,36 @@ fn balance_table(layout: Layout, tallies: [Tally], decimals: u8) -> Text {
 fn limit_table(layout: Layout, verdicts: [Verdict], decimals: u8) -> Text {
   var rows: List<Row> = [["Verdict", "Name", "Measure", "Must be", "Limit", "Actual"]]
   for Verdict { limit, actual, is_met } in verdicts {
-    var measure: Text = limit.measure.name
-    if not limit.materials.is_empty() {
-      measure.add(" of {material_list(layout, limit.materials)}")
-    }
-
     rows.push([
       if is_met { "met" } else { "MISSED" },
       layout.stations[limit.station].name,
-      measure,
-      limit.direction.words,
-      measured(limit.measure, limit.bound, decimals),
-      actual.map(value => measured(limit.measure, value, decimals)) else no_figure,
+      measure_words(layout, limit.kind),
+      limit.kind.direction().words,
+      measured(limit.kind, limit.bound, decimals),
+      actual.map(value => measured(limit.kind, value, decimals)) else no_figure,
     ])
   }
 
   section("LIMITS", rows, name_columns: 4)
 }
 
-fn measured(measure: Measure, value: Ratio, decimals: u8) -> Text {
-  if measure == :load { figures.amount(value, decimals) } else { figures.percent(value, decimals) }
+fn measure_words(layout: Layout, kind: LimitKind<Size>) -> Text {
+  match kind {
+    :bin_share(share, _) => match share {
+      :purity | :recovery => share.word()
+      :content_of(materials) | :recovery_of(materials) =>
+        "{share.word()} of {material_list(layout, materials)}"
+    }
+    :machine_load(:whole) => "load"
+    :machine_load(:of(materials)) => "load of {material_list(layout, materials)}"
+  }
+}
+
+fn measured(kind: LimitKind<Size>, value: Ratio, decimals: u8) -> Text {
+  match kind {
+    :bin_share(_, _) => figures.percent(value, decimals)
+    :machine_load(_) => figures.amount(value, decimals)
+  }
 }
 
 fn highest_feed_line(layout: Layout, tallies: [Tally], verdicts: [Verdict], decimals: u8) -> Text {

@@ -1,5 +1,6 @@
 // Reads the lines of a layout file, each by itself. README.md describes the format.
 import unicode
+import ./measures { BinShare, Direction, LimitKind, Listed, Load }
 import ./ratio { Fraction, Ratio }
 
 // `line` is none if the mistake is in the file as a whole.
@@ -18,21 +19,7 @@ pub type Statement =
 // `rest` is whatever the machine's other outlets don't take, of every material.
 pub type Share = listed(Map<Text, Ratio>) | rest
 
-// `materials` are those after `of`, and there are none if there's no `of`.
-pub data Limit {
-  name: Text,
-  measure: Measure,
-  materials: Set<Text>,
-  direction: Direction,
-  bound: Ratio,
-}
-
-pub type Measure = purity | recovery | content | load
-
-pub table Direction | words: Str {
-  at_least          | "at least"
-  at_most           | "at most"
-}
+pub data Limit { name: Text, kind: LimitKind<Text>, bound: Ratio }
 
 // A mistake whose line isn't known yet.
 type Problem { message: Text }
@@ -173,7 +160,7 @@ fn read_list(list: Str, quantity: Quantity) -> Map<Text, Ratio> {
 // The direction and the number are found from the end, since a material may be named `at`.
 fn read_limit(text: Str) -> Limit {
   // A bin's limit is zero, or else its number says what it's out of.
-  claim if succeeds and result.measure != :load and not result.bound.is_zero() {
+  claim if succeeds and result.kind is :bin_share(_, _) and not result.bound.is_zero() {
     text.cut(':') is (_, some(terms))
       and unicode.words(terms).last() is some(last)
       and (last.ends_with("%") or last.has('/'))
@@ -188,24 +175,33 @@ fn read_limit(text: Str) -> Limit {
     else => fail expected(limit_form)
   }
 
-  (measure, materials) = read_measure(words[..words.size - 3])
-  if measure == :load and direction != :at_most {
-    fail Problem { message: "a load takes only 'at most'" }
+  kind = read_limit_kind(words[..words.size - 3], direction)
+  quantity: Quantity = match kind {
+    :bin_share(_, _) => :bin_limit
+    :machine_load(_) => :rate
   }
 
-  quantity: Quantity = if measure == :load { :rate } else { :bin_limit }
   bound = read_number(number, quantity) else fail bad_number(number, quantity)
-  Limit { name: read_name(name), measure, materials, direction, bound }
+  Limit { name: read_name(name), kind, bound }
 }
 
-fn read_measure(words: [Str]) -> (Measure, Set<Text>) {
-  match words {
-    ["purity"] => (:purity, Set())
-    ["recovery"] => (:recovery, Set())
-    ["load"] => (:load, Set())
-    ["content", "of", _, ..] => (:content, read_materials(words[2..]))
-    ["recovery", "of", _, ..] => (:recovery, read_materials(words[2..]))
-    ["load", "of", _, ..] => (:load, read_materials(words[2..]))
+fn read_limit_kind(measure: [Str], direction: Direction) -> LimitKind<Text> {
+  load: Load<Text> = match measure {
+    ["load"] => :whole
+    ["load", "of", _, ..] => :of(read_materials(measure[2..]))
+    else => return :bin_share(read_bin_share(measure), direction)
+  }
+
+  if direction != :at_most { fail Problem { message: "a load takes only 'at most'" } }
+  :machine_load(load)
+}
+
+fn read_bin_share(measure: [Str]) -> BinShare<Text> {
+  match measure {
+    ["purity"] => :purity
+    ["recovery"] => :recovery
+    ["content", "of", _, ..] => :content_of(read_materials(measure[2..]))
+    ["recovery", "of", _, ..] => :recovery_of(read_materials(measure[2..]))
     else => fail Problem {
       message: "a measure is purity, recovery, load, or 'content|recovery|load of MATERIAL, ...'",
     }
@@ -213,7 +209,7 @@ fn read_measure(words: [Str]) -> (Measure, Set<Text>) {
 }
 
 // Reads a list such as "news, mixed,OCC" from its words.
-fn read_materials(words: [Str]) -> Set<Text> {
+fn read_materials(words: [Str]) -> Listed<Text> {
   var materials = Set<Text>()
   list = words.join(" ")
   for item in list.split(',') {

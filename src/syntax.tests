@@ -9,8 +9,8 @@ fn amounts(pairs: [(Str, Str)]) -> Map<Text, Ratio> {
 
 fn names(list: [Text]) -> Set<Text> { Set.of(list) }
 
-fn limit(name: Str, measure: Measure, list: [Text], direction: Direction, bound: Str) -> Statement {
-  :limit(Limit { name, measure, materials: names(list), direction, bound: number(bound) })
+fn limit(name: Str, kind: LimitKind<Text>, bound: Str) -> Statement {
+  :limit(Limit { name, kind, bound: number(bound) })
 }
 
 // What's wrong with a line that's read by itself, or "none".
@@ -226,7 +226,7 @@ test "a name is what she sees, wherever it stands and however it's typed" (typin
     :outlet(name, name, :listed(amounts([(name, "1")]))),
     :bin(name, Set()),
     :bin(name, names([name])),
-    limit(name, :load, [name], :at_most, "1"),
+    limit(name, :machine_load(:of(names([name]))), "1"),
   ]
   expect problem_in("feed a -> b: {name} 1, {text} 2") == "{name} is listed twice"
   expect problem_in("bin a wants {name}, {text}") == "{name} is listed twice"
@@ -293,21 +293,21 @@ test "reads each kind of limit" {
     limit screen: load of film , PET at  most 4/3
     """)
     == [
-      limit("paper", :purity, [], :at_least, "0.95"),
-      limit("paper", :recovery, [], :at_most, "0.005"),
-      limit("paper", :content, ["film", "trash"], :at_most, "0.02"),
-      limit("residue", :recovery, ["PET"], :at_least, "0.05"),
-      limit("screen", :load, [], :at_most, "13"),
-      limit("screen", :load, ["film", "PET"], :at_most, "4/3"),
+      limit("paper", :bin_share(:purity, :at_least), "0.95"),
+      limit("paper", :bin_share(:recovery, :at_most), "0.005"),
+      limit("paper", :bin_share(:content_of(names(["film", "trash"])), :at_most), "0.02"),
+      limit("residue", :bin_share(:recovery_of(names(["PET"])), :at_least), "0.05"),
+      limit("screen", :machine_load(:whole), "13"),
+      limit("screen", :machine_load(:of(names(["film", "PET"]))), "4/3"),
     ]
 }
 
 test "a limit's own words can be names in it" {
   word = each("limit", "load", "purity", "of", "at", "most", "least", "1")
   expect statements("limit {word}: load of {word} at most 1")
-    == [limit(word, :load, [word], :at_most, "1")]
+    == [limit(word, :machine_load(:of(names([word]))), "1")]
   expect statements("limit a: content of at, least, 1 at most 0")
-    == [limit("a", :content, ["at", "least", "1"], :at_most, "0")]
+    == [limit("a", :bin_share(:content_of(names(["at", "least", "1"])), :at_most), "0")]
 }
 
 test "refuses a limit of the wrong form" {
