@@ -1,8 +1,10 @@
-// Numbers and networks for the tests of several modules.
+// Numbers, spaces and networks for the tests of several modules.
 import ./network { Belt, Kind, Network }
 import ./ratio { Ratio }
 
 pub type Digit = Int where 1 <= it <= 9
+
+pub const spaces: List<Text> = [" ", "\t", "\u{a0}", "\u{2003}", "\u{202f}", "\u{3000}"]
 
 pub fn number(text: Str) -> Ratio { ratio.parse(text) else panic("a test's number is valid") }
 

@@ -1,7 +1,8 @@
-// Reads the lines of a layout file, each by itself. README.md describes the format.
+// Reads the statement on each line of a layout file, by itself. README.md describes the format.
 import unicode
 import ./measures { BinShare, Direction, LimitKind, Listed, Load }
 import ./ratio { Fraction, Ratio }
+import ./source
 
 // `line` is none if the mistake is in the file as a whole.
 pub data Mistake { line: Int?, message: Text }
@@ -30,8 +31,6 @@ table Quantity | description: Str {
   bin_limit    | "a share from 0% to 100%; write a percentage, with its %, or a fraction such as 1/20"
 }
 
-const byte_order_mark = "\u{feff}"
-
 // Returns the lines that say something, or fails at the first mistake.
 pub fn read(file: [u8]) -> List<Line> {
   claim if succeeds {
@@ -41,20 +40,10 @@ pub fn read(file: [u8]) -> List<Line> {
   }
 
   var lines = List<Line>(), number = 0
-  for bytes in (file.strip_prefix(byte_order_mark) else file).split('\n') {
+  for bytes in source.without_byte_order_mark(file).split('\n') {
     number += 1
-    (before_comment, comment) = bytes.cut('#')
-    text = before_comment.utf8()
-      else fail Mistake { line: number, message: "this isn't UTF-8 text" }
-    if has_inner_break(text, comment) {
-      fail Mistake { line: number, message: "this holds a line break that isn't LF or CR LF" }
-    }
-
-    if comment is some(after) and not begins_comment(text, after) {
-      fail Mistake {
-        line: number,
-        message: "a name or a number can't hold a #; put a space on each side of a comment's #",
-      }
+    text = source.statement_text(bytes) catch e {
+      fail Mistake { line: number, message: e.message }
     }
 
     if unicode.trim(text).is_empty() { continue }
@@ -63,32 +52,6 @@ pub fn read(file: [u8]) -> List<Line> {
   }
 
   lines
-}
-
-// `before` and `after` are the two sides of a line's first #. People also write one for pounds, as
-// in 900#, and in resin codes, as in PET #1.
-fn begins_comment(before: Str, after: [u8]) -> Bool {
-  is_set_apart = before.is_empty() or (before.chars.next_back() is some(last) and last.is_space())
-  is_set_apart and after.first() is not some('0'..='9')
-}
-
-// Editors disagree on whether these characters start a new line, so what follows one could be a
-// statement or more of a comment.
-fn has_inner_break(before_comment: Str, comment: [u8]?) -> Bool {
-  line = before_comment + (comment.map(after => "#{comment_text(after)}") else "")
-  unicode.trim(line).chars
-    .any(c => c is '\r' | '\u{b}' | '\u{c}' | '\u{85}' | '\u{2028}' | '\u{2029}')
-}
-
-// A comment may be in any encoding. In one that isn't UTF-8, bytes that happen to spell one of
-// Unicode's own line breaks are some other characters, which aren't known.
-fn comment_text(comment: [u8]) -> Text {
-  if comment.utf8() is some(text) { return text }
-  unknown = "\u{fffd}"
-  comment.utf8_lossy()
-    .replace("\u{85}", unknown)
-    .replace("\u{2028}", unknown)
-    .replace("\u{2029}", unknown)
 }
 
 fn read_statement(text: Str) -> Statement {
