@@ -1,7 +1,8 @@
 // Reads the statement on each line of a layout file, by itself. README.md describes the format.
 import unicode
 import ./measures { BinShare, Direction, LimitKind, Listed, Load }
-import ./ratio { Fraction, Ratio }
+import ./quantities { Quantity, read_number }
+import ./ratio { Ratio }
 import ./source
 
 // `line` is none if the mistake is in the file as a whole.
@@ -24,12 +25,6 @@ pub data Limit { name: Text, kind: LimitKind<Text>, bound: Ratio }
 
 // A mistake whose line isn't known yet.
 type Problem { message: Text }
-
-table Quantity | description: Str {
-  rate         | "an amount per hour, such as 2.5"
-  fraction     | "a fraction from 0 to 1, such as 0.25, 25% or 1/4"
-  bin_limit    | "a share from 0% to 100%; write a percentage, with its %, or a fraction such as 1/20"
-}
 
 // Returns the lines that say something, or fails at the first mistake.
 pub fn read(file: [u8]) -> List<Line> {
@@ -186,40 +181,8 @@ fn read_materials(words: [Str]) -> Listed<Text> {
 fn listed_twice(material: Str) -> Problem { Problem { message: "{material} is listed twice" } }
 
 fn bad_number(text: Str, quantity: Quantity) -> Problem {
-  Problem { message: "'{text}' isn't {quantity.description}" }
-}
-
-// The number that a text stands for. All but a rate may end in %, and are at most 1. A bin's limit
-// with no % or / could be a percentage whose % was forgotten, so it has to be zero.
-spec fn written_number(text: Str, quantity: Quantity) -> Fraction? {
-  if quantity == :rate { return ratio.written(text) }
-  fraction = if text.ends_with("%") {
-    (try ratio.written(text[..text.size - 1])).over(Fraction { top: 100, bottom: 1 })
-  } else {
-    try ratio.written(text)
-  }
-
-  is_marked = text.ends_with("%") or text.has('/')
-  if quantity == :bin_limit and not is_marked and fraction.top != 0 { return none }
-  if fraction.top <= fraction.bottom { fraction } else { none }
-}
-
-fn read_number(text: Str, quantity: Quantity) -> Ratio? {
-  spec written = written_number(text, quantity)
-  claim (result is none) == (written is none)
-  claim if result is some(number) and written is some(exact) { number.is_exactly(exact) }
-
-  if quantity == :rate { return ratio.parse(text) }
-  (digits, whole) = if text.strip_suffix("%") is some(percent) { (percent, 100) } else { (text, 1) }
-  (number, divisor) = (try ratio.parse(digits), Ratio.whole(u64(whole)))
-  fraction = try number.checked_div(divisor)
-  spec top = ratio.written(digits) else number.exact()
-  proof ratio.quotients_agree(number, divisor, top, divisor.exact())
-  proof ratio.over_one_in_either_form(fraction, top.over(divisor.exact()))
-  if fraction.numerator.compare(fraction.denominator) > 0 { return none }
-  is_bare = not text.ends_with("%") and not text.has('/')
-  if quantity == :bin_limit and is_bare and not fraction.is_zero() { return none }
-  fraction
+  advice = quantity.advice.map(words => "; {words}") else ""
+  Problem { message: "'{text}' isn't {quantity.description}{advice}" }
 }
 
 // Names are printed as they are, so one may hold nothing that a terminal would act on.
