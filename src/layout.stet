@@ -57,6 +57,8 @@ pub fn read(file: [u8]) -> Layout {
     fail Mistake { line: none, message: "the layout has no feed" }
   }
 
+  names = materials.keys()
+  check_material_names(names, lines)
   stations = read_stations(lines, materials)
   numbers = number_stations(stations)
   belts = read_belts(lines, stations, numbers, materials)
@@ -64,67 +66,77 @@ pub fn read(file: [u8]) -> Layout {
   Layout {
     stations,
     belts,
-    materials: materials.keys()
-      .map(name => Material { name, network: network_of(name, stations, belts, outlets) }),
+    materials: names.map(name => Material {
+      name,
+      network: network_of(name, stations, belts, outlets),
+    }),
     limits: read_limits(lines, stations, numbers, materials),
   }
 }
 
 // The feeds say which materials there are, so that a misspelled one elsewhere is caught.
 fn number_materials(lines: [Line]) -> Numbers {
-  claim if succeeds {
-    is_numbered_in_order(result) and differ_beyond_capitals(result.keys())
+  claim is_numbered_in_order(result)
+  claim every name: Text {
+    result.has(name) == any line in lines { feeds(line, name) }
   }
 
-  claim if succeeds {
-    every name, _ in result { not is_total(name) }
-  }
-
-  claim if succeeds {
-    every name: Text {
-      result.has(name) == any line in lines { feeds(line, name) }
-    }
-  }
-
-  total = ignoring_capitals("Total")
-  var materials = Map<Text, Size>(), spellings = Map<Text, Text>()
+  var materials = Map<Text, Size>()
   for at, line in lines {
-    invariant every name, _ in materials { spellings.get(ignoring_capitals(name)) == name }
     invariant every name: Text {
       materials.has(name) == any done in lines[..at] { feeds(done, name) }
     }
 
     :feed(_, _, rates) = line.statement else continue
     for name, _ in rates {
-      invariant every other, _ in materials { spellings.get(ignoring_capitals(other)) == other }
       invariant every other: Text {
         materials.has(other)
           == ((any done in lines[..at] { feeds(done, other) })
             or (rates.has(other) and not _rest.has(other)))
       }
 
-      if materials.has(name) { continue }
-      key = ignoring_capitals(name)
-      if key == total {
-        fail Mistake {
-          line: line.number,
-          message: "{name} looks like a sum, so it can't be a material",
-        }
-      }
-
-      if spellings.get(key) is some(first) {
-        fail Mistake {
-          line: line.number,
-          message: "the materials {first} and {name} differ only in capitals",
-        }
-      }
-
-      spellings[key] = name
-      materials[name] = materials.size
+      if not materials.has(name) { materials[name] = materials.size }
     }
   }
 
   materials
+}
+
+// The report heads each material's column with its name, and their sum's with this. So no material
+// may have this name, which would most likely be a spreadsheet's sum anyway.
+pub const total_heading = "Total"
+
+// Refuses the first name that's the total's, or an earlier material's, if capitals are ignored.
+fn check_material_names(names: [Text], lines: [Line]) {
+  claim if succeeds { differ_beyond_capitals(names) }
+  claim if succeeds {
+    every name in names { not is_total(name) }
+  }
+
+  total = ignoring_capitals(total_heading)
+  var spellings = Map<Text, Text>()
+  for at, name in names {
+    invariant differ_beyond_capitals(names[..at])
+    invariant every done in names[..at] { spellings.has(ignoring_capitals(done)) }
+
+    key = ignoring_capitals(name)
+    if key == total {
+      fail at_first_feed(lines, name, "{name} looks like a sum, so it can't be a material")
+    }
+
+    if spellings.get(key) is some(first) {
+      fail at_first_feed(lines, name, "the materials {first} and {name} differ only in capitals")
+    }
+
+    spellings[key] = name
+  }
+}
+
+// A mistake on the line of the first feed that lists this material.
+fn at_first_feed(lines: [Line], material: Str, message: Str) -> Mistake {
+  feed = lines.first_where(line => line.statement is :feed(_, _, rates) and rates.has(material))
+    else panic("every material comes from a feed")
+  Mistake { line: feed.number, message }
 }
 
 // Names that differ only in capitals give the same text. Turkish pairs ı with I, and İ with i,

@@ -1,7 +1,7 @@
 // Words the results for the engineer.
 import unicode
 import ./figures
-import ./layout { Layout }
+import ./layout { Layout, total_heading }
 import ./limits { Verdict }
 import ./measures { LimitKind }
 import ./network { Kind }
@@ -140,7 +140,7 @@ fn material_heading(take labels: Row, layout: Layout) -> Row {
   proved require not labels.has("Total")
   claim not result[..result.size - 1].has("Total")
 
-  labels + layout.materials.map(material => material.name) + ["Total"]
+  labels + layout.materials.map(material => material.name) + [total_heading]
 }
 
 // The total is added up before anything is rounded.
