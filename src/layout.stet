@@ -43,6 +43,7 @@ pub data Limit { station: Size, kind: LimitKind<Size>, bound: Ratio }
 // The number of each station, or of each material, by its name.
 type Numbers = Map<Text, Size>
 
+// Only the first mistake that's found is reported, so the order of these steps decides which it is.
 pub fn read(file: [u8]) -> Layout {
   claim if syntax.read(file) returns lines {
     if succeeds { result.is_described_by(lines) }
@@ -62,13 +63,14 @@ pub fn read(file: [u8]) -> Layout {
   stations = read_stations(lines, materials)
   numbers = number_stations(stations)
   belts = read_belts(lines, stations, numbers, materials)
+  check_repeated_outlets(stations, belts)
   outlets = belts_by_station(stations, belts)
   Layout {
     stations,
     belts,
     materials: names.map(name => Material {
       name,
-      network: network_of(name, stations, belts, outlets),
+      network: checked_network(name, stations, belts, outlets),
     }),
     limits: read_limits(lines, stations, numbers, materials),
   }
@@ -317,55 +319,51 @@ fn with_material_numbers(kind: LimitKind<Text>, materials: Numbers, line: Int) -
   }
 }
 
-fn belts_by_station(stations: [Station], belts: [Belt]) -> List<List<Belt>> {
-  claim if succeeds {
-    is_grouped(result, belts, stations.size) and has_one_rest_each(belts)
-  }
+// Refuses an outlet that has the name of an earlier one of its machine, or takes the rest again.
+fn check_repeated_outlets(stations: [Station], belts: [Belt]) {
+  claim if succeeds { has_one_rest_each(belts) }
 
-  var outlets = List.filled(stations.size, List<Belt>())
-  for belt in belts {
-    machine = stations[belt.from].name
-    for earlier in outlets[belt.from] {
-      if earlier.outlet == belt.outlet {
-        fail Mistake {
-          line: belt.line,
-          message: "{machine} has an outlet of this name on line {earlier.line}",
-        }
-      }
-
-      if earlier.share is :rest and belt.share is :rest {
-        fail Mistake {
-          line: belt.line,
-          message: "the rest of {machine} is already taken on line {earlier.line}",
-        }
-      }
+  var outlet_lines = Map<(Size, Text?), Int>(), rest_lines = Map<Size, Int>()
+  for b, Belt { from, outlet, share, line, .. } in belts {
+    invariant has_one_rest_each(belts[..b])
+    invariant every done in belts[..b] {
+      if done.share is :rest { rest_lines.has(done.from) }
     }
 
-    outlets[belt.from].push(belt)
-  }
+    machine = stations[from].name
+    namesake = outlet_lines.put((from, outlet), line)
+    other_rest = if share is :rest { rest_lines.put(from, line) } else { none }
 
+    // If it repeats two outlets, it's the earlier one that's reported.
+    if namesake is some(first) and first <= (other_rest else first) {
+      fail Mistake { line, message: "{machine} has an outlet of this name on line {first}" }
+    }
+
+    if other_rest is some(first) {
+      fail Mistake { line, message: "the rest of {machine} is already taken on line {first}" }
+    }
+  }
+}
+
+fn belts_by_station(stations: [Station], belts: [Belt]) -> List<List<Belt>> {
+  claim is_grouped(result, belts, stations.size)
+
+  var outlets = List.filled(stations.size, List<Belt>())
+  for belt in belts { outlets[belt.from].push(belt) }
   outlets
 }
 
-fn network_of(material: Str, stations: [Station], belts: [Belt], outlets: [List<Belt>]) -> Network {
+// One material's network, unless `check_splits` refuses how a machine splits it.
+fn checked_network(
+  material: Str,
+  stations: [Station],
+  belts: [Belt],
+  outlets: [List<Belt>],
+) -> Network {
   proved require is_grouped(outlets, belts, stations.size), are_all_on(stations)
   claim if succeeds { is_network_of(result, material, stations, belts) }
 
-  var rests = List<Ratio>()
-  for number, station in stations {
-    invariant rests.size == number
-    invariant every done, rest in rests {
-      if stations[done].kind == :machine {
-        rest.is_exactly(unlisted(outlets[done], material)) and is_all_taken(outlets[done], material)
-      }
-    }
-
-    is_machine = station.kind == :machine
-    rests.push(
-      if is_machine { rest_of(material, station, outlets[number]) } else { Ratio.whole(0) }
-    )
-  }
-
+  rests = check_splits(material, stations, outlets)
   Network {
     stations: stations.map(station => station.kind),
     belts: belts.map(belt => network.Belt {
@@ -384,17 +382,48 @@ fn listed_amount(belt: Belt, material: Str) -> Ratio {
   Ratio.whole(0)
 }
 
-// Returns the fraction of the material that the outlets' lists leave over. Unless an outlet takes
-// the rest, that has to be 0.
-fn rest_of(material: Str, machine: Station, outlets: [Belt]) -> Ratio {
-  claim succeeds == (outlets.size > 0 and is_all_taken(outlets, material))
+// Refuses the first machine that doesn't pass on exactly all of this material. Returns the fraction
+// that each station leaves for its rest outlet.
+fn check_splits(material: Str, stations: [Station], outlets: [List<Belt>]) -> List<Ratio> {
+  claim if succeeds {
+    result.size == stations.size and every number, rest in result {
+      if stations[number].kind == :machine { is_rest_of(rest, outlets[number], material) }
+    }
+  }
+
+  var rests = List<Ratio>()
+  for number, station in stations {
+    invariant rests.size == number
+    invariant every done, rest in rests {
+      if stations[done].kind == :machine { is_rest_of(rest, outlets[done], material) }
+    }
+
+    if station.kind == :machine {
+      check_has_outlets(station, outlets[number])
+      rests.push(check_fractions(material, station, outlets[number]))
+    } else {
+      rests.push(Ratio.whole(0))
+    }
+  }
+
+  rests
+}
+
+fn check_has_outlets(machine: Station, outlets: [Belt]) {
+  claim succeeds == (outlets.size > 0)
+
+  if outlets.is_empty() {
+    fail Mistake { line: machine.line, message: "{machine.name} has no outlets" }
+  }
+}
+
+// Refuses fractions that add up to more than 1, or to less if no outlet takes the rest. Returns the
+// fraction that they leave over.
+fn check_fractions(material: Str, machine: Station, outlets: [Belt]) -> Ratio {
+  claim succeeds == is_all_taken(outlets, material)
   claim if succeeds { result.is_exactly(unlisted(outlets, material)) }
 
   line = machine.line
-  if outlets.is_empty() {
-    fail Mistake { line, message: "{machine.name} has no outlets" }
-  }
-
   fractions = outlets.map(outlet => listed_amount(outlet, material))
   total = ratio.sum(fractions)
   proof ratio.sums_agree(fractions, outlets.map(outlet => listed(outlet, material)), total)

@@ -48,6 +48,11 @@ pub spec fn is_all_taken(outlets: [Belt], material: Str) -> Bool {
   left == 0 or (left > 0 and any outlet in outlets { outlet.share is :rest })
 }
 
+// The outlets take all of the material, and this is the fraction that they don't list.
+spec fn is_rest_of(rest: Ratio, outlets: [Belt], material: Str) -> Bool {
+  rest.is_exactly(unlisted(outlets, material)) and is_all_taken(outlets, material)
+}
+
 pub spec fn are_all_on(stations: [Station]) -> Bool {
   every station in stations { not station.is_off }
 }
