@@ -14,11 +14,13 @@ pub type Layout {
   pub readonly belts: List<Belt>,
   pub readonly materials: List<Material>,
   pub readonly limits: List<Limit>,
+  station_numbers: Numbers,
 }
   claim every material in @materials {
     is_network_of(material.network, material.name, @stations, @belts)
   }
   claim has_one_rest_each(@belts), have_own_names(@stations)
+  claim is_index_of(@station_numbers, @stations), has_every_name(@station_numbers, @stations)
   claim every number, station in @stations {
     if station.is_off { is_switchable(@stations, @belts, number) }
   }
@@ -60,8 +62,7 @@ pub fn read(file: [u8]) -> Layout {
 
   names = materials.keys()
   check_material_names(names, lines)
-  stations = read_stations(lines, materials)
-  numbers = number_stations(stations)
+  (stations, numbers) = read_stations(lines, materials)
   belts = read_belts(lines, stations, numbers, materials)
   check_repeated_outlets(stations, belts)
   outlets = belts_by_station(stations, belts)
@@ -73,6 +74,7 @@ pub fn read(file: [u8]) -> Layout {
       network: checked_network(name, stations, belts, outlets),
     }),
     limits: read_limits(lines, stations, numbers, materials),
+    station_numbers: numbers,
   }
 }
 
@@ -160,15 +162,24 @@ fn find_materials(materials: Numbers, names: Set<Text>, line: Int) -> Set<Size> 
   numbers
 }
 
-fn read_stations(lines: [Line], materials: Numbers) -> List<Station> {
+// Returns the stations, and the number of each by its name.
+fn read_stations(lines: [Line], materials: Numbers) -> (List<Station>, Numbers) {
   proved require is_numbered_in_order(materials)
   claim if succeeds {
-    are_declared(result, lines, materials.keys()) and have_own_names(result) and are_all_on(result)
+    are_declared(result.0, lines, materials.keys())
+      and have_own_names(result.0)
+      and are_all_on(result.0)
   }
 
-  var stations = List<Station>(), first_lines = Map<Text, Int>()
+  claim if succeeds {
+    is_index_of(result.1, result.0) and has_every_name(result.1, result.0)
+  }
+
+  var stations = List<Station>(), numbers = Map<Text, Size>()
   for Line { number: line, statement } in lines {
-    invariant have_own_names(stations), every known in stations { first_lines.has(known.name) }
+    invariant have_own_names(stations),
+      is_index_of(numbers, stations),
+      has_every_name(numbers, stations)
 
     station = match statement {
       :feed(name, _, _) => Station { name, kind: :feed, line }
@@ -182,24 +193,16 @@ fn read_stations(lines: [Line], materials: Numbers) -> List<Station> {
       :outlet(_, _, _) | :limit(_) => continue
     }
 
-    if first_lines.get(station.name) is some(first) {
+    if numbers.get(station.name) is some(earlier) {
+      first = stations[earlier].line
       fail Mistake { line, message: "the name {station.name} is already used on line {first}" }
     }
 
-    first_lines[station.name] = line
+    numbers[station.name] = stations.size
     stations.push(station)
   }
 
-  stations
-}
-
-fn number_stations(stations: [Station]) -> Numbers {
-  claim is_index_of(result, stations), every station in stations { result.has(station.name) }
-
-  var numbers = Map<Text, Size>()
-  for number, station in stations { numbers[station.name] = number }
-
-  numbers
+  (stations, numbers)
 }
 
 fn read_belts(

@@ -251,6 +251,10 @@ spec fn is_index_of(numbers: Numbers, stations: [Station]) -> Bool {
   every name, number in numbers { is_named(stations, number, name) }
 }
 
+spec fn has_every_name(numbers: Numbers, stations: [Station]) -> Bool {
+  every station in stations { numbers.has(station.name) }
+}
+
 pub spec fn is_named(stations: [Station], number: Int, name: Str) -> Bool {
   stations.get(number) is some(station) and station.name == name
 }

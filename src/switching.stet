@@ -33,7 +33,8 @@ pub fn Layout.switch_off(edit self, names: [Text]) {
 
   if names.is_empty() { return }
 
-  for machine in find_switchable(@stations, @belts, names) { @stations[machine].is_off = true }
+  machines = find_switchable(@stations, @station_numbers, @belts, names)
+  for machine in machines { @stations[machine].is_off = true }
   for m, edit material in @materials {
     invariant every done, known in @materials {
       known.name == (old @materials)[done].name
@@ -59,9 +60,15 @@ pub fn Layout.switch_off(edit self, names: [Text]) {
 }
 
 // Returns the numbers of the named machines, or fails at the first that can't be switched off.
-fn find_switchable(stations: [Station], belts: [Belt], names: [Text]) -> List<Size> {
+fn find_switchable(
+  stations: [Station],
+  numbers: Numbers,
+  belts: [Belt],
+  names: [Text],
+) -> List<Size> {
   spec spelled = names.map(name => syntax.as_it_looks(name))
   proved require have_own_names(stations)
+  proved require is_index_of(numbers, stations), has_every_name(numbers, stations)
   claim succeeds == every name in spelled { names_switchable(name, stations, belts) }
   claim if succeeds {
     result.size == names.size and every i, machine in result {
@@ -69,7 +76,6 @@ fn find_switchable(stations: [Station], belts: [Belt], names: [Text]) -> List<Si
     }
   }
 
-  numbers = number_stations(stations)
   with_rest = Set.of(belts.filter(belt => belt.share is :rest).map(belt => belt.from))
   var machines = List<Size>()
   for at, name in names {
