@@ -84,6 +84,16 @@ fn measure(layout: Layout, tallies: [Tally], limit: Limit) -> Ratio? {
   }
 }
 
+// How much the line may be fed. It's `unrated` if no limit is on a load, and `unlimited` if every
+// limited load is 0.
+pub type Capacity = unrated | unlimited | limited(HighestFeed)
+
+pub fn capacity(tallies: [Tally], verdicts: [Verdict]) -> Capacity {
+  if not verdicts.any(verdict => verdict.limit.kind is :machine_load(_)) { return :unrated }
+  highest = highest_feed(verdicts, yields.whole_supply(tallies)) else return :unlimited
+  :limited(highest)
+}
+
 // The greatest total supply that meets every load limit, and the machines that it fills.
 pub data HighestFeed { per_hour: Ratio, machines: List<Size> }
 

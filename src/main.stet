@@ -82,13 +82,14 @@ fn main() -> u8 {
   }
 
   tallies = plant.simulate(design) catch unsettled {
-    if report.switched_off_line(design) is some(line) { _ = complain(:trapped, line) }
-    for trapped in unsettled.traps { _ = complain(:trapped, report.trap(design, trapped)) }
+    for line in report.trap_refusal(design, unsettled.traps) { _ = complain(:trapped, line) }
     return Failure.trapped.exit_code
   }
 
   verdicts = design.limits.map(limit => limits.judge(design, tallies, limit))
-  io.with_stdout(add => add(report.results(design, tallies, verdicts, options.decimals))) catch e {
+  capacity = limits.capacity(tallies, verdicts)
+  results = report.results(design, tallies, verdicts, capacity, options.decimals)
+  io.with_stdout(add => add(results)) catch e {
     return complain(:output_lost, "the report is incomplete: {e}")
   }
 

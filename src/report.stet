@@ -1,8 +1,8 @@
-// Words the results for the engineer.
+// Words the results, or a trap's refusal, for the engineer.
 import unicode
 import ./figures
 import ./layout { Layout, total_heading }
-import ./limits { Verdict }
+import ./limits { Capacity, Verdict }
 import ./measures { LimitKind }
 import ./network { Kind }
 import ./plant { TrappedMaterial }
@@ -14,24 +14,44 @@ const no_figure = "-"
 
 type Row = List<Text>
 
-pub fn results(layout: Layout, tallies: [Tally], verdicts: [Verdict], decimals: u8) -> Text {
-  var sections: List<Text> = [
-    yield_table(layout, tallies, decimals),
-    belt_table(layout, tallies, decimals),
-    machine_table(layout, tallies, decimals),
-    balance_table(layout, tallies, decimals),
-  ]
-  if switched_off_line(layout) is some(line) { sections.insert(0, "{line}\n") }
+pub fn results(
+  layout: Layout,
+  tallies: [Tally],
+  verdicts: [Verdict],
+  capacity: Capacity,
+  decimals: u8,
+) -> Text {
+  var sections = List<Text>()
+  if switched_off_line(layout) is some(line) { sections.push("{line}\n") }
+  sections.push(yield_table(layout, tallies, decimals))
+  sections.push(belt_table(layout, tallies, decimals))
+  sections.push(machine_table(layout, tallies, decimals))
+  sections.push(balance_table(layout, tallies, decimals))
   if not verdicts.is_empty() { sections.push(limit_table(layout, verdicts, decimals)) }
-  if verdicts.any(verdict => verdict.limit.kind is :machine_load(_)) {
-    sections.push(highest_feed_line(layout, tallies, verdicts, decimals))
-  }
-
+  if highest_feed_line(layout, capacity, decimals) is some(line) { sections.push("{line}\n") }
   sections.join("\n")
 }
 
+// The lines that say why a layout can never settle.
+pub fn trap_refusal(layout: Layout, traps: [TrappedMaterial]) -> List<Text> {
+  var lines = List<Text>()
+  if switched_off_line(layout) is some(line) { lines.push(line) }
+  for trapped in traps { lines.push(trap_line(layout, trapped)) }
+  lines
+}
+
+// Says which material is trapped, by which machines, and how it gets there.
+fn trap_line(layout: Layout, trapped: TrappedMaterial) -> Text {
+  material = layout.materials[trapped.material].name
+  machines = trapped.trap.machines.map(machine => layout.stations[machine].name)
+  route = trapped.trap.route.map(b => layout.belts[b])
+  stops = [route[0].from] + route.map(belt => belt.to)
+  way_in = stops.map(stop => layout.stations[stop].name).join(" -> ")
+  "{material} can never leave the loop of {machines.join(", ")} (it gets there by {way_in})"
+}
+
 // This begins a report or a trap's refusal. It's none if every machine is running.
-pub fn switched_off_line(layout: Layout) -> Text? {
+fn switched_off_line(layout: Layout) -> Text? {
   machines = layout.stations.filter(station => station.is_off).map(station => station.name)
   if machines.is_empty() { none } else { "Switched off: {machines.join(", ")}" }
 }
@@ -44,8 +64,8 @@ fn yield_table(layout: Layout, tallies: [Tally], decimals: u8) -> Text {
     if station.wanted.is_empty() {
       rows.push([station.name, no_figure, total, no_figure, no_figure])
     } else {
-      purity = percent(yields.content(tallies, bin, station.wanted), decimals)
-      recovery = percent(yields.recovery(tallies, bin, station.wanted), decimals)
+      purity = figure_cell(yields.content(tallies, bin, station.wanted), :percent, decimals)
+      recovery = figure_cell(yields.recovery(tallies, bin, station.wanted), :percent, decimals)
       rows.push([station.name, material_list(layout, station.wanted), total, purity, recovery])
     }
   }
@@ -85,13 +105,14 @@ fn balance_table(layout: Layout, tallies: [Tally], decimals: u8) -> Text {
 fn limit_table(layout: Layout, verdicts: [Verdict], decimals: u8) -> Text {
   var rows: List<Row> = [["Verdict", "Name", "Measure", "Must be", "Limit", "Actual"]]
   for Verdict { limit, actual, is_met } in verdicts {
+    unit = unit_of(limit.kind)
     rows.push([
       if is_met { "met" } else { "MISSED" },
       layout.stations[limit.station].name,
       measure_words(layout, limit.kind),
       limit.kind.direction().words,
-      measured(limit.kind, limit.bound, decimals),
-      actual.map(value => measured(limit.kind, value, decimals)) else no_figure,
+      figure_cell(limit.bound, unit, decimals),
+      figure_cell(actual, unit, decimals),
     ])
   }
 
@@ -110,19 +131,21 @@ fn measure_words(layout: Layout, kind: LimitKind<Size>) -> Text {
   }
 }
 
-fn measured(kind: LimitKind<Size>, value: Ratio, decimals: u8) -> Text {
-  match kind {
-    :bin_share(_, _) => figures.percent(value, decimals)
-    :machine_load(_) => figures.amount(value, decimals)
-  }
+table unit_of(kind: LimitKind<Size>) -> Unit {
+  :bin_share(_, _) => :percent
+  :machine_load(_) => :per_hour
 }
 
-fn highest_feed_line(layout: Layout, tallies: [Tally], verdicts: [Verdict], decimals: u8) -> Text {
-  supply = ratio.sum(tallies.map(tally => tally.supply()))
-  highest = limits.highest_feed(verdicts, supply) else return "Highest feed: no limit\n"
-  per_hour = figures.amount_rounded_down(highest.per_hour, decimals)
-  machines = highest.machines.map(machine => layout.stations[machine].name)
-  "Highest feed: {per_hour} per hour, set by {machines.join(", ")}\n"
+fn highest_feed_line(layout: Layout, capacity: Capacity, decimals: u8) -> Text? {
+  match capacity {
+    :unrated => none
+    :unlimited => "Highest feed: no limit"
+    :limited(highest) => {
+      per_hour = figures.amount_rounded_down(highest.per_hour, decimals)
+      machines = highest.machines.map(machine => layout.stations[machine].name)
+      "Highest feed: {per_hour} per hour, set by {machines.join(", ")}"
+    }
+  }
 }
 
 // What enters each station of one kind.
@@ -153,8 +176,14 @@ fn material_list(layout: Layout, materials: Set<Size>) -> Text {
   materials.map(m => layout.materials[m].name).join(",")
 }
 
-fn percent(share: Ratio?, decimals: u8) -> Text {
-  share.map(known => figures.percent(known, decimals)) else no_figure
+type Unit = per_hour | percent
+
+fn figure_cell(figure: Ratio?, unit: Unit, decimals: u8) -> Text {
+  value = figure else return no_figure
+  match unit {
+    :per_hour => figures.amount(value, decimals)
+    :percent => figures.percent(value, decimals)
+  }
 }
 
 // The first row is the heading. The columns of names come first, and figures fill the others.
@@ -162,14 +191,4 @@ fn section(title: Str, rows: [Row], name_columns: Size) -> Text {
   var alignments = List.filled(name_columns, unicode.Align.left)
   alignments.grow_to(rows[0].size, :right)
   "{title}\n{unicode.format_table(rows, alignments)}"
-}
-
-// Says which material is trapped, by which machines, and how it gets there.
-pub fn trap(layout: Layout, trapped: TrappedMaterial) -> Text {
-  material = layout.materials[trapped.material].name
-  machines = trapped.trap.machines.map(machine => layout.stations[machine].name)
-  route = trapped.trap.route.map(b => layout.belts[b])
-  stops = [route[0].from] + route.map(belt => belt.to)
-  way_in = stops.map(stop => layout.stations[stop].name).join(" -> ")
-  "{material} can never leave the loop of {machines.join(", ")} (it gets there by {way_in})"
 }

@@ -110,6 +110,11 @@ pub spec fn exact_supply_of(tallies: [Tally], materials: Set<Size>) -> Fraction 
   sum_at(tallies.map(tally => tally.exact_supply()), materials.keys())
 }
 
+// What they bring of all the materials.
+pub spec fn exact_whole_supply(tallies: [Tally]) -> Fraction {
+  exact_sum(tallies.map(tally => tally.exact_supply()))
+}
+
 pub fn inflow_of(tallies: [Tally], station: Size, materials: Set<Size>) -> Ratio {
   claim result.is_exactly(exact_inflow_of(tallies, station, materials))
 
@@ -191,5 +196,14 @@ fn supply_of(tallies: [Tally], materials: Set<Size>) -> Ratio {
   sum = ratio.sum(amounts)
   spec supplies = tallies.map(tally => tally.exact_supply())
   proof ratio.sums_agree(amounts, terms_at(supplies, materials.keys()), sum)
+  sum
+}
+
+pub fn whole_supply(tallies: [Tally]) -> Ratio {
+  claim result.is_exactly(exact_whole_supply(tallies))
+
+  amounts = tallies.map(tally => tally.supply())
+  sum = ratio.sum(amounts)
+  proof ratio.sums_agree(amounts, tallies.map(tally => tally.exact_supply()), sum)
   sum
 }
