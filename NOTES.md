@@ -1,21 +1,22 @@
 # Notes
 
-## Open questions
-None.
-
 ## Rules that must always hold
 1. For each material, what enters the plant equals what leaves it.
 2. Every belt carries exactly its fraction of all that enters its machine, including what has come
    round again, however slowly a loop drains.
 3. A layout is refused as trapping if, and only if, some material reaches a loop that it can never
-   leave. The refusal names the material and that loop's machines.
+   leave. The refusal names the material and that loop's machines, but none that just lead to it.
 4. A bin's purity is the sum of its wanted materials over all that it holds. Its recovery is that sum
    over their combined supply. Neither is ever above 100%.
-5. A printed figure is the exact answer, rounded once. A trace is never shown as nothing, and
-   nearly all is never shown as 100%.
-6. A mistake in the file is refused with its line, and never guessed at.
+5. A printed figure is the exact answer, rounded once, so a total may differ in its last place from
+   the sum of the printed figures. A half goes up, but the highest feed is rounded down. A trace is
+   never shown as nothing, but as `<0.001`, and nearly all is never 100%, but `>99.999%`.
+6. A mistake in the file is refused with its line, and never guessed at. Only one is reported.
 7. No part of a line is dropped as a comment unless its `#` begins one, by the rule in README.md.
-8. No report has two materials whose names differ only in capitals.
+8. No material's name is the same as another's, or as the heading `Total`, if capitals are ignored. So
+   no table has two columns headed `Total`. That covers accented letters, and names that share their
+   capitals: `weißglas` and `weissglas`, `ﬁ` and `fi`, or any two of `i`, `ı`, `I` and `İ`. Such a
+   name is refused at the first feed that lists it, and any earlier spelling is named too.
 9. A line that begins with the word `feed` is a feed or a mistake, and never an outlet.
 10. A limit is `met` if, and only if, its exact figure exists and satisfies it, whatever `--decimals`
     is. Exit code 0 means that all are met.
@@ -27,27 +28,19 @@ None.
 14. A report or a trap's refusal begins by naming the machines that are off if, and only if, any
     are.
 15. No bin is judged against a limit, other than zero, that has neither a `%` nor a `/`.
-16. No table has two columns headed `Total`.
 
 ## Other rules
-- A closed loop that nothing reaches, such as one behind a fraction of 0 or a feed of 0, is accepted,
-  and carries none of that material.
-- Only the loop's own machines trap a material, and not those that just lead to it.
-- Fractions add up to exactly 1, and are never scaled, so three of 0.333 are refused.
-- A bin that wants nothing has no purity or recovery in YIELD.
+- A machine, a bin or a closed loop that a material doesn't reach is accepted, and carries none of it.
+  It may have no belt leading to it, or be behind a fraction of 0 or a feed of 0.
 - The materials after `wants` or `of` are parted by commas, with or without spaces. One that's listed
   twice is a mistake in either list, and so is a comma at the end.
-- A limit may come before the machine or bin that it names. A line such as `limit -> a: rest` is an
-  outlet named `limit`.
+- A line such as `limit -> a: rest` is an outlet named `limit`.
 - A limit on a load of 0 never sets the highest feed, even if it's `at most 0`.
-- A machine's `rest` outlet is the one that takes the `rest`, whatever it's named.
 - The file is checked as it's written, before any name after `--off`. So a mistake in a machine's
   fractions is refused even if it's off. Of several wrong names, the first that's given is reported.
 - Each `--off` takes the next argument as one name, even if it starts with a dash. It's matched like a
   name in the file: capitals count, but invisible characters and how an accent was typed don't.
-- A half is rounded up. A trace is shown as `<0.001`, and nearly all as `>99.999%`. `--decimals` is
-  from 0 to 255, and is 3 by default. The highest feed alone is rounded down, so 0.0009 is a trace.
-- Totals are added up before they're rounded, so printed figures may not add up in the last place.
+- `--decimals` is from 0 to 255.
 - An empty bin has no purity, and materials with no supply between them have no recovery. Both are
   shown as `-`.
 - A number is written as `12`, `0.25`, `.25`, `12.` or `1/3`, with any number of digits, and with no
@@ -58,15 +51,9 @@ None.
 - A comment may be in any encoding. The rest of the file is UTF-8. In a line's comment that, taken
   whole, isn't valid UTF-8, bytes that would spell U+0085, U+2028 or U+2029 are text, not breaks.
 - A layout needs a feed. A material exists only if a feed lists it, even if with an amount of 0.
-- Two materials that differ only in capitals, accented letters included, are refused at the first line
-  by which the feeds have used both, and both are named. So are two that share their capitals:
-  `weißglas` and `weissglas`, `ﬁ` and `fi`, or any two of `i`, `ı`, `I` and `İ`.
-- A material named `Total` is refused at the first feed that lists it.
 - A machine has to split every material, even one that never reaches it.
 - Feeds, machines and bins may come in any order, and no two may share a name. Nor may two outlets
   of one machine. A name has no space, comma, colon, `#`, `->` or control character.
 - Names that differ only in how an accent was typed, or in invisible characters such as a zero-width
   space, are the same name. It's printed in Unicode's composed form (NFC), without those characters.
-- A machine or a bin that nothing leads to is allowed, and is shown as empty.
 - The report's rows and materials are in the order of the file.
-- Only one mistake in a file is reported at a time.
