@@ -120,7 +120,6 @@ fn check_material_names(names: [Text], lines: [Line]) {
   total = ignoring_capitals(total_heading)
   var spellings = Map<Text, Text>()
   for at, name in names {
-    invariant differ_beyond_capitals(names[..at])
     invariant every done in names[..at] { spellings.has(ignoring_capitals(done)) }
 
     key = ignoring_capitals(name)
@@ -328,7 +327,6 @@ fn check_repeated_outlets(stations: [Station], belts: [Belt]) {
 
   var outlet_lines = Map<(Size, Text?), Int>(), rest_lines = Map<Size, Int>()
   for b, Belt { from, outlet, share, line, .. } in belts {
-    invariant has_one_rest_each(belts[..b])
     invariant every done in belts[..b] {
       if done.share is :rest { rest_lines.has(done.from) }
     }

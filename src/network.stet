@@ -105,6 +105,7 @@ fn Network.totals_by(self, flows: Flows, end: pure fn(Belt) -> Size) -> List<Nat
 
   var totals = List.filled(@stations.size, Nat.zero())
   for b, belt in @belts {
+    // Each total is that of the belts so far, and the lemma takes it one belt further.
     invariant every station, total in totals {
       total.value() == carried(@belts[..b], flows.parts, done => end(done) == station)
     }
